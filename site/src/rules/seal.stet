@@ -1,0 +1,120 @@
+// A carved seal, the lump of clay that comes with it, and the impressions made so far.
+import json { Json }
+import ./figures { Figure }
+import ./ring
+
+// One figure by itself would show nothing new.
+pub const shortest = 2
+
+// What a player learns from an impression. `round` counts the times that the seal had started from
+// the same place before, which anyone can work out from the cast and the earlier strips.
+pub data Strip { figures: List<Figure>, round: Int }
+pub Strip is Json
+
+pub data Impression { start: Size, strip: Strip }
+pub Impression is Json
+
+pub type Refusal = not_carved | wrong_length | too_little_clay
+
+pub type Seal {
+  pub readonly parade: List<Figure>,
+  // Between places that are used equally, the lower number wins. If the earlier place won, the
+  // order of the strips would give away the order of the parade.
+  tie_breaks: List<Int>,
+  pub readonly lump: Size,
+  pub readonly longest: Size,
+  pub readonly impressions: List<Impression> = [],
+}
+  claim @parade.size > 0 and @tie_breaks.size == @parade.size and @longest <= @parade.size
+  // Every impression is an unbroken run of the parade.
+  claim every made in @impressions {
+    made.start < @parade.size
+      and shortest <= made.strip.figures.size <= @longest
+      and every step, figure in made.strip.figures {
+        figure == @parade[(made.start + step) % @parade.size]
+      }
+  }
+  // The impressions never hold more figures than there was clay for.
+  claim @impressions.sum(cost) <= @lump
+  // Two strips of one round never start from the same place, which players reason from.
+  // allow(slow-guard): A lump of clay makes only a few dozen impressions.
+  claim every later, made in @impressions {
+    made.strip.round < times_started(@impressions, made.start) and every earlier in 0..later {
+      @impressions[earlier].start != made.start
+        or @impressions[earlier].strip.round != made.strip.round
+    }
+  }
+
+pub Seal is Json
+
+fn cost(made: Impression) -> Int { made.strip.figures.size }
+
+fn times_started(impressions: [Impression], place: Int) -> Int {
+  impressions.count(made => made.start == place)
+}
+
+pub fn Seal.new(
+  take parade: List<Figure>,
+  take tie_breaks: List<Int>,
+  lump: Size,
+  longest: Size,
+) -> Seal {
+  require parade.size > 0 and tie_breaks.size == parade.size and longest <= parade.size
+  claim result.clay_left() == lump
+
+  Seal { parade, tie_breaks, lump, longest }
+}
+
+pub fn Seal.clay_used(self) -> Int { @impressions.sum(cost) }
+
+pub fn Seal.clay_left(self) -> Int {
+  claim result >= 0
+
+  @lump - @clay_used()
+}
+
+pub fn Seal.strips(self) -> List<Strip> { @impressions.map(made => made.strip) }
+
+// Who is in the parade, in an order that says nothing about where they walk.
+pub fn Seal.cast(self) -> List<Figure> { @parade.sorted_by(figure => Int(figure)) }
+
+// Makes an impression of `length` figures that begins with `first`.
+pub fn Seal.press(edit self, first: Figure, length: Int) {
+  claim succeeds == (@parade.has(first) and shortest <= length <= min(@longest, old @clay_left()))
+  claim identical(self, Seal { ..old self, impressions: @impressions })
+  claim if fails { identical(self, old self) }
+  spec earlier = old @impressions
+  claim if succeeds {
+    made = @impressions[earlier.size]
+    @impressions == earlier + [made]
+      and made.strip.figures.size == length
+      and made.strip.figures[0] == first
+  }
+
+  claim if succeeds { @clay_left() == old @clay_left() - length }
+
+  // No occurrence of the figure had been started from less often than the one that was picked.
+  claim if succeeds {
+    picked = @impressions[earlier.size].start
+    every place, figure in @parade {
+      figure != first
+        or earlier.count(made => made.start == picked) <= earlier.count(made => made.start == place)
+    }
+  }
+
+  start = @least_used(first) else fail Refusal.not_carved
+  if not (shortest <= length <= @longest) { fail Refusal.wrong_length }
+  if length > @clay_left() { fail Refusal.too_little_clay }
+
+  strip = Strip {
+    figures: ring.run(@parade, start, length),
+    round: times_started(@impressions, start),
+  }
+
+  @impressions.push(Impression { start, strip })
+}
+
+fn Seal.least_used(self, wanted: Figure) -> Int? {
+  places = List.filled_by(@parade.size, place => place).filter(place => @parade[place] == wanted)
+  places.min_by(place => (times_started(@impressions, place), @tie_breaks[place]))
+}
