@@ -11,16 +11,21 @@ const max_drafts = 4000
 
 // Counts the parades that fit, if there are at most `limit`. Rotations count as one parade.
 pub fn possibilities(cast: [Figure], strips: [Strip], limit: Int) -> Possibilities {
+  search = searched(cast, strips, limit)
+  if search.has_stopped() { :many } else { :exactly(search.found.size) }
+}
+
+fn searched(cast: [Figure], strips: [Strip], limit: Int) -> Search {
   var search = Search { needs: needs_of(strips), limit }
   var draft = Draft { places: List<Figure?>.filled(cast.size, none), unplaced: cast.list() }
 
   // Any parade can be turned so that its longest strip starts at the top.
   if strips.max_by(strip => strip.figures.size) is some(longest) {
-    draft = draft.with_run(longest.figures, 0) else return :exactly(0)
+    draft = draft.with_run(longest.figures, 0) else return search
   }
 
   search.explore(draft)
-  if search.has_stopped() { :many } else { :exactly(search.found.size) }
+  search
 }
 
 // A run that the parade has to contain at least this many times.

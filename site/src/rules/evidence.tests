@@ -1,4 +1,5 @@
 import random
+import ./exhibits { Exhibit }
 import ./seal { Seal }
 import ./spelling { spelled }
 
@@ -57,4 +58,17 @@ test "the search agrees with trying every order" (seed: u16, presses: u8) {
 
   expect fitting.any(other => ring.is_rotation(other, parade))
   expect possibilities(pressed.cast(), pressed.strips(), 50) == :exactly(fitting.size)
+}
+
+test "the search finishes on real seals, even if the clay goes on the shortest strips" {
+  set_time_limit(120s)
+  exhibit = Exhibit.all[each(0..6)]
+  for number in 1..=12 {
+    var rng = random.new(number), pressed = exhibit.carve(number)
+    longest = min(2 + number % 4, exhibit.longest)
+    while pressed.clay_left() >= longest {
+      pressed.press(pressed.parade[rng.below(pressed.parade.size)], rng.between(2, longest))
+      expect searched(pressed.cast(), pressed.strips(), 20).visited.size <= max_drafts
+    }
+  }
 }
