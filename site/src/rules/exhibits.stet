@@ -3,6 +3,7 @@ import json { Json }
 import random
 import ./curator
 import ./figures { Figure }
+import ./ring
 import ./seal { Seal }
 
 // `longest` is the most figures that a scrap holds, and `par` is the clay that the curator needs.
@@ -40,7 +41,7 @@ pub fn Exhibit.carve(self, number: Int) -> Seal {
   loop {
     var parade = @cast()
     rng.shuffle(edit parade)
-    var tie_breaks = List.filled_by(parade.size, place => place)
+    var tie_breaks = ring.places(parade.size)
     rng.shuffle(edit tie_breaks)
 
     carving = Seal(parade, tie_breaks, @lump, @longest)

@@ -1,6 +1,9 @@
 // A ring is a list of figures in which the first follows the last.
 import ./figures { Figure }
 
+// The numbers from 0 up to, but not including, `size`.
+pub fn places(size: Size) -> List<Int> { List.filled_by(size, place => place) }
+
 // The `length` figures that follow one another round the ring, beginning at `start`.
 pub fn run(ring: [Figure], start: Size, length: Size) -> List<Figure> {
   require ring.size > 0

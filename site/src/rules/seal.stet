@@ -115,6 +115,6 @@ pub fn Seal.press(edit self, first: Figure, length: Int) {
 }
 
 fn Seal.least_used(self, wanted: Figure) -> Int? {
-  places = List.filled_by(@parade.size, place => place).filter(place => @parade[place] == wanted)
+  places = ring.places(@parade.size).filter(place => @parade[place] == wanted)
   places.min_by(place => (times_started(@impressions, place), @tie_breaks[place]))
 }
