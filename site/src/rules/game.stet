@@ -1,0 +1,112 @@
+// One attempt at one seal, from the first impression to the verdict.
+import json { Json }
+import ./figures { Figure }
+import ./ring
+import ./seal { Seal }
+import ./wheel { Laid, Reading }
+
+// A win keeps the parade as the player turned it, so that it rolls out in their order.
+pub type Outcome = playing | won(List<Figure>) | given_up
+pub Outcome is Json
+
+pub type Game {
+  pub readonly seal: Seal,
+  // Where each impression starts on the wheel, by its index. The others are still in the tray.
+  starts: Map<Int, Int> = Map(),
+  // The player's own guesses, by place.
+  pencil: Map<Int, Figure> = Map(),
+  pub readonly wrong_answers: List<List<Figure>> = [],
+  pub readonly outcome: Outcome = :playing,
+}
+  // No game is ever won with a wrong parade.
+  claim if @outcome is :won(answer) { ring.is_rotation(answer, @seal.parade) }
+
+pub Game is Json
+
+pub fn Game.new(take carving: Seal) -> Game { Game { seal: carving } }
+
+pub fn Game.size(self) -> Size { @seal.parade.size }
+
+pub fn Game.is_over(self) -> Bool { @outcome != :playing }
+
+pub type Move =
+  | press(first: Figure, length: Int)
+  | lay(index: Int, start: Int)
+  | lift(index: Int)
+  | pencil(place: Int, figure: Figure)
+  | erase(place: Int)
+  | roll_out
+  | give_up
+
+// Every change to a game is a move. One that isn't allowed changes nothing.
+pub fn Game.play(edit self, move: Move) {
+  claim if old @is_over() { identical(self, old self) }
+  claim @seal.parade == old @seal.parade and @seal.lump == old @seal.lump
+  claim if move is not :press(_, _) { identical(@seal, old @seal) }
+
+  // Rolling out wins with any rotation of the parade, and nothing else wins.
+  claim if not old @is_over() {
+    (@outcome is :won(_))
+      == (move == :roll_out
+        and old @answer() is some(answer)
+        and ring.is_recut(answer, @seal.parade))
+  }
+
+  if @is_over() { return }
+  match move {
+    :press(first, length) => @press(first, length)
+    :lay(index, start) => if 0 <= index < @seal.impressions.size {
+      @starts[index] = start.floor_mod(@size())
+    }
+    :lift(index) => _ = @starts.swap_remove(index)
+    :pencil(place, figure) => if 0 <= place < @size() { @pencil[place] = figure }
+    :erase(place) => _ = @pencil.swap_remove(place)
+    :roll_out => @roll_out()
+    :give_up => @outcome = :given_up
+  }
+}
+
+fn Game.press(edit self, first: Figure, length: Int) {
+  @seal.press(first, length) catch _ { return }
+
+  // Any rotation wins, so the first strip can't be laid wrongly, and it goes straight on the wheel.
+  if @seal.impressions.size == 1 { @starts[0] = (-length / 2).floor_mod(@size()) }
+}
+
+fn Game.roll_out(edit self) {
+  answer = @answer() else return
+  if ring.is_rotation(answer, @seal.parade) {
+    @outcome = :won(answer)
+  } else if not @has_ruled_out(answer) {
+    @wrong_answers.push(answer)
+  }
+}
+
+pub fn Game.has_ruled_out(self, answer: [Figure]) -> Bool {
+  @wrong_answers.any(wrong => ring.is_rotation(answer, wrong))
+}
+
+pub fn Game.start_of(self, index: Int) -> Int? { @starts.get(index) }
+
+pub fn Game.laid(self) -> List<Laid> {
+  var laid = List<Laid>()
+  for index, made in @seal.impressions {
+    if @start_of(index) is some(start) { laid.push(Laid { index, start, strip: made.strip }) }
+  }
+
+  laid
+}
+
+pub fn Game.readings(self) -> List<Reading> {
+  laid = @laid()
+  List.filled_by(@size(), place => wheel.reading(laid, place, @size(), @pencil.get(place)))
+}
+
+// The figures that the wheel shows, in order, without its blanks and clashes.
+pub fn Game.placed(self) -> List<Figure> { @readings().filter_map(reading => reading.figure()) }
+
+// This is none until every place has a figure.
+pub fn Game.answer(self) -> List<Figure>? {
+  placed = @placed()
+  if placed.size == @size() { placed } else { none }
+}
