@@ -1,0 +1,18 @@
+.carving { fill: currentColor; stroke-linecap: round; stroke-linejoin: round; }
+
+/* Each figure has its own pigment, so that runs can be matched at a glance. */
+[data-figure="king"] { color: #22409c; }
+[data-figure="drummer"] { color: #ad2318; }
+[data-figure="goat"] { color: #2a1d17; }
+[data-figure="crane"] { color: #086a5e; }
+[data-figure="bearer"] { color: #76287f; }
+[data-figure="lion"] { color: #8f4c05; }
+
+.limb { fill: none; stroke: currentColor; stroke-width: 4.4; }
+.stout { stroke-width: 5.6; }
+.slim { stroke-width: 3.6; }
+.thin { stroke-width: 2.4; }
+.cut { fill: none; stroke: #f3d9b4; stroke-width: 1.4; }
+.gold { fill: #f5bd3c; stroke: currentColor; stroke-width: 1.3; }
+
+.portrait { display: block; width: 100%; }
