@@ -1,11 +1,14 @@
-import ./rules/figures { Figure }
-import ./views/carvings { Portrait }
+import ./session
+import ./views/bench { Bench }
+import ./views/materials { Shading }
+import ./views/tray { Tray }
 
 view Page() {
-  <main class="flow">
-    <h1>"The Parade on the Seal"</h1>
-    <div class="row" style.background="#e2b183">
-      for figure in Figure.all { <div style.width="150px"><Portrait figure={figure}/></div> }
-    </div>
-  </main>
+  <div class="dark gallery" data-stone={session.exhibit.name}>
+    <Shading/>
+    <header><h1>"The Parade on the Seal"</h1></header>
+    <main class="workroom">
+      <div class="supplies"><Bench/><Tray/></div>
+    </main>
+  </div>
 }

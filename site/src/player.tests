@@ -1,0 +1,23 @@
+// What page tests do as a player. The first seal's parade is: king, goat, drummer, goat, crane,
+// drummer, goat.
+import test_tabs { BrowserTab, css, wait }
+
+pub fn make_strip(tab: BrowserTab, first: Str, length: Int) {
+  tab.click("Start from a {first}")
+  tab.click("{length} figures")
+  tab.click("Press for {length} clay")
+  wait(2s)
+}
+
+// The figures that are drawn in the `<g>` children of an element, by their first letters. A child
+// that has no figure gives a dot.
+pub fn drawn(tab: BrowserTab, parent: Str) -> Text {
+  var letters = ""
+  for child in 1..=tab.count(css("{parent} > g")) {
+    carving = css("{parent} > g:nth-of-type({child}) .carving")
+    name = if tab.count(carving) > 0 { tab.attribute(carving, "data-figure") } else { none }
+    letters.add((name else ".").first_bytes(1))
+  }
+
+  letters
+}

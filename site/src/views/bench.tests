@@ -1,0 +1,57 @@
+import test_tabs { css, open_tab, wait }
+import ../player { drawn, make_strip }
+
+with test_tabs
+
+test "an impression costs a unit of clay for each figure that it shows" {
+  tab = open_tab("/")
+  expect tab.texts(css("#clay")) == ["14 of 14 left"]
+  make_strip(tab, "king", 2)
+  expect tab.count(css(".pellet.wanted")) == 2
+  make_strip(tab, "crane", 3)
+  expect tab.texts(css("#clay")) == ["9 of 14 left"]
+  expect tab.count(css(".pellet:not(.spent)")) == 9
+  expect tab.is_visible("Strip B: crane, drummer, goat")
+  expect drawn(tab, "#tray .flat") == "cdg"
+}
+
+test "the seal leaves its figures behind as it rolls" {
+  tab = open_tab("/")
+  tab.click("Press for 3 clay")
+  expect drawn(tab, ".impression") == ""
+  wait(1100ms)
+  expect drawn(tab, ".impression") == "kgd"
+}
+
+test "a double click pays once" {
+  tab = open_tab("/")
+  tab.double_click("Press for 3 clay")
+  wait(3s)
+  expect tab.texts(css("#clay")) == ["11 of 14 left"]
+}
+
+test "the length shrinks to fit the last of the clay" {
+  tab = open_tab("/")
+  for _ in 0..4 { make_strip(tab, "goat", 3) }
+  expect tab.is_disabled("3 figures")
+  tab.click("Press for 2 clay")
+  expect tab.texts(css("#clay")) == ["0 of 14 left"]
+  expect tab.is_disabled("Out of clay")
+}
+
+test "the seal uses each goat before it goes back to one, as the bench says" {
+  tab = open_tab("/")
+  expect tab.is_visible("The seal will start from the only king.")
+  tab.click("Start from a goat")
+  for forecast in [
+    "pick one of the 3 goats",
+    "pick one of the 2 unused goats",
+    "pick the last unused goat",
+    "go back to a goat that it has used",
+  ] {
+    expect tab.texts(css("#forecast")) == ["The seal will {forecast}."]
+    make_strip(tab, "goat", 2)
+  }
+
+  expect [1, 2, 3].map(n => drawn(tab, ".loose:nth-child({n}) .flat")) == ["gk", "gc", "gd"]
+}

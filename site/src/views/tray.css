@@ -1,0 +1,19 @@
+.panel { min-height: 7.2rem; }
+.strips { display: flex; flex-wrap: wrap; gap: 0.6rem 0.8rem; }
+.flat { display: block; }
+
+.loose { position: relative; width: auto; padding: 0; animation: arrive 0.4s; }
+.tag {
+  position: absolute;
+  top: -0.35rem;
+  left: -0.35rem;
+  width: 1.2rem;
+  border: 1px solid var(--clay-edge);
+  border-radius: 50%;
+  background: var(--night);
+  color: var(--shell);
+  font: 700 0.68rem/1.1rem var(--font-sans);
+  text-align: center;
+}
+
+@keyframes arrive { from { opacity: 0; } }

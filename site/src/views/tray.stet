@@ -1,0 +1,36 @@
+// The strips that aren't on the wheel.
+import ../rules/figures { Figure }
+import ../rules/ring
+import ../session
+import ../words
+import ./materials { Frieze, Slab, cell }
+
+pub view Tray() {
+  live loose =
+    ring.places(session.strips.size).filter(index => session.current.start_of(index) is none)
+
+  <section id="tray" class="panel" aria-label="Tray">
+    <h3 class="caption">"Tray"</h3>
+    if @loose.is_empty() {
+      <p class="aside">"Strips that aren't on the wheel wait here."</p>
+    }
+    <div class="strips">
+      for index in @loose {
+        strip = session.strips.get(index) else continue
+        <button class="plain loose" aria-label={words.describe(index, strip)}>
+          <span class="tag">{words.letter(index)}</span>
+          <FlatStrip figures={strip.figures}/>
+        </button>
+      }
+    </div>
+  </section>
+}
+
+view FlatStrip(figures: [Figure]) {
+  width = F64(figures.size) * cell + 28.0
+
+  <svg class="flat" viewBox="-14 -54 {width} 112" width={width / 2.1} aria-hidden="true">
+    <Slab length={figures.size}/>
+    <Frieze figures={figures}/>
+  </svg>
+}
