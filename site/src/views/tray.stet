@@ -1,4 +1,5 @@
 // The strips that aren't on the wheel.
+import ../hand
 import ../rules/figures { Figure }
 import ../rules/ring
 import ../session
@@ -17,7 +18,12 @@ pub view Tray() {
     <div class="strips">
       for index in @loose {
         strip = session.strips.get(index) else continue
-        <button class="plain loose" aria-label={words.describe(index, strip)}>
+        <button
+          id="strip-{index}"
+          class="plain loose"
+          aria-label={words.describe(index, strip)}
+          on.click={hand.lay(index)}
+        >
           <span class="tag">{words.letter(index)}</span>
           <FlatStrip figures={strip.figures}/>
         </button>

@@ -1,0 +1,62 @@
+import test_tabs { BrowserTab, css, open_tab }
+import ../player { drawn, make_strip }
+
+with test_tabs
+
+const strip_b = "Strip B: crane, drummer, goat"
+
+fn with_two_strips() -> BrowserTab {
+  tab = open_tab("/")
+  make_strip(tab, "king", 3)
+  make_strip(tab, "crane", 3)
+  tab
+}
+
+test "the first strip lies across the top, and a click lays the next beside it" {
+  tab = with_two_strips()
+  expect drawn(tab, "#ring") == "gd....k" and drawn(tab, "#strip-0") == "kgd"
+  expect tab.is_disabled("Slide clockwise")
+  tab.click(strip_b)
+  expect drawn(tab, "#ring") == "gdcdg.k"
+  expect tab.texts(css("#placed")) == ["6/7"]
+  expect tab.has_text(css("#advice"), "1 place to fill.")
+}
+
+test "strips that disagree are marked, on the ring and on both strips" {
+  tab = with_two_strips()
+  tab.click(strip_b)
+  tab.click("Slide counterclockwise")
+  expect tab.name_of(css(".clash")) == "Place 2: the strips disagree"
+  expect tab.count(css(".mismatch")) == 2
+  expect tab.count(css("#strip-0 > g:nth-of-type(3) .mismatch")) == 1
+  expect tab.has_text(css("#advice"), "The strips disagree in 1 place.")
+
+  tab.click("Return to the tray")
+  expect drawn(tab, "#ring") == "gd....k" and tab.count(css(".loose")) == 1
+}
+
+test "the keys lay a strip, take it right round the wheel and lift it" {
+  tab = with_two_strips()
+  tab.press_in(strip_b, "enter")
+  for _ in 0..8 { tab.press("right") }
+  expect drawn(tab, "#ring") == "gd.cdgk"
+  tab.press("left")
+  expect drawn(tab, "#ring") == "gdcdg.k"
+  tab.press("delete")
+  expect tab.is_focused(css(".loose"))
+}
+
+test "the advice points out one figure too many" {
+  tab = open_tab("/")
+  for _ in 0..2 { make_strip(tab, "king", 2) }
+  tab.click("Strip B: king, goat")
+  expect tab.texts(css("#advice")) == ["The ring has 2 kings, but the seal has only 1."]
+}
+
+test "the advice points out twins that can't be the same run" {
+  tab = open_tab("/")
+  for _ in 0..2 { make_strip(tab, "drummer", 2) }
+  tab.click("Strip B: drummer, goat")
+  for _ in 0..2 { tab.click("Slide counterclockwise") }
+  expect tab.has_text(css("#advice"), "Strips A and B began at different drummers")
+}

@@ -1,0 +1,37 @@
+// The wheel, with its advice and its buttons.
+import icons { Icon }
+import ../hand
+import ../session
+import ./advice { advise }
+import ./turntable { Turntable }
+
+pub view Worktable() {
+  live counsel = advise(session.current)
+
+  <section class="worktable" aria-label="Assemble the parade">
+    <Turntable/>
+    <p id="advice" role="status" class.problem={@counsel.is_warning}>{@counsel.text}</p>
+    <div class="tools"><StripTools/></div>
+  </section>
+}
+
+view StripTools() {
+  fn turn(places: Int) { hand.turn(hand.selected else return, places) }
+  fn lift() { hand.lift(hand.selected else return) }
+
+  <Tool label="Slide counterclockwise" on.click={turn(-1)}><Icon name={icons.rotate_ccw}/></Tool>
+  <Tool label="Slide clockwise" on.click={turn(1)}><Icon name={icons.rotate_cw}/></Tool>
+  <Tool label="Return to the tray" on.click={lift()}><Icon name={icons.inbox}/></Tool>
+}
+
+view Tool(label: Str, children: view(), on.click) {
+  <button
+    class="icon"
+    aria-label={label}
+    data-tip={label}
+    disabled={hand.selected is none}
+    on.click={on.click()}
+  >
+    children()
+  </button>
+}
