@@ -1,25 +1,54 @@
 // Which strip the player has picked, and the ways of moving it.
+import page
+import extra/sortable/dragging
+import ./rules/game { Game, Move }
 import ./rules/wheel
 import ./session
+import ./views/dial { Dial }
 
 var picked: Int? = none
 
 // The strip that the buttons under the wheel act on. It's always one that's on the wheel.
-pub live selected: Int? = if @picked is some(index)
-    and session.current.start_of(index) is not none {
-  index
-} else {
-  none
+pub live selected: Int? = if @picked is some(index) and is_laid(index) { index } else { none }
+
+// `grip` is how many places along the strip it's held, and `start` is where it would be dropped.
+pub data Carried { index: Int, grip: F64, start: Int? }
+
+pub var carried: Carried? = none
+
+live drag = dragging.drag<Int>(
+  on.lift: pick_up(value),
+  on.follow: aim(),
+  on.drop: put_down(),
+  on.cancel: @carried = none,
+)
+
+pub live pointer = @drag.pointer
+
+// The bearing of the press, since the pointer has moved by the time that it counts as a drag.
+var pressed_bearing = 0.0
+
+// The game as it would be after a drop. Nothing is played until then, so a drag can be canceled.
+pub live preview = with_drop(session.current, @carried)
+
+fn with_drop(take current: Game, held: Carried?) -> Game {
+  if held is some(strip) { current.play(strip.drop_move()) }
+  current
 }
+
+fn Carried.drop_move(self) -> Move {
+  if @start is some(start) { :lay(@index, start) } else { :lift(@index) }
+}
+
+fn is_laid(index: Int) -> Bool { session.current.start_of(index) is not none }
 
 pub fn select(index: Int) { @picked = index }
 
 pub fn lay(index: Int) {
   strip = session.strips.get(index) else return
-  session.play(
-    :lay(index, wheel.roomiest_start(session.current.laid(), strip, session.current.size()))
-  )
-  hold(index)
+  start = wheel.roomiest_start(session.current.laid(), strip, session.current.size())
+  session.play(:lay(index, start))
+  focus(index)
 }
 
 pub fn turn(index: Int, places: Int) {
@@ -29,11 +58,63 @@ pub fn turn(index: Int, places: Int) {
 
 pub fn lift(index: Int) {
   session.play(:lift(index))
-  hold(index)
+  focus(index)
 }
 
-// A strip has the same id in the tray as on the wheel, so the focus can follow it.
-fn hold(index: Int) {
+fn focus(index: Int) {
   select(index)
-  Window.focus("strip-{index}")
+  Window.focus(if is_laid(index) { "strip-{index}" } else { "loose-{index}" })
+}
+
+pub fn press(index: Int, event: PointerEvent) {
+  if not @drag.begin(index, event.handle, on_handle: true) { return }
+  if locate(event.client_x, event.client_y) is some(spot) { @pressed_bearing = spot.bearing }
+}
+
+fn pick_up(index: Int) {
+  strip = session.strips.get(index) else return
+  start = session.current.start_of(index)
+  middle = F64(strip.figures.size - 1) / 2.0
+  @carried = Carried {
+    index,
+    grip: start.map(place => @pressed_bearing - F64(place)) else middle,
+    start,
+  }
+
+  select(index)
+  aim()
+}
+
+fn aim() {
+  held = @carried else return
+  spot = locate(@pointer.x, @pointer.y) else return
+  start = if spot.is_on_wheel { (spot.bearing - held.grip).round().to_int() } else { none }
+  @carried = Carried { ..held, start }
+}
+
+fn put_down() {
+  held = @carried else return
+  @carried = none
+  session.play(held.drop_move())
+  focus(held.index)
+}
+
+task cancel_on_escape {
+  run while @carried is not none
+
+  await Window.wait_for_key("Escape")
+  @drag.stop()
+  @carried = none
+}
+
+data Spot { bearing: F64, is_on_wheel: Bool }
+
+fn locate(client_x: F64, client_y: F64) -> Spot? {
+  box = try page.rect("#wheel")
+  radius = box.width / 2.0
+  (x, y) = (client_x - box.x - radius, client_y - box.y - radius)
+
+  // A hand that swings round the wheel often strays a little past its rim.
+  is_on_wheel = x.hypot(y) <= 1.15 * radius
+  Spot { bearing: Dial { size: session.current.size() }.bearing(x, y), is_on_wheel }
 }

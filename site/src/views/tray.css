@@ -2,7 +2,10 @@
 .strips { display: flex; flex-wrap: wrap; gap: 0.6rem 0.8rem; }
 .flat { display: block; }
 
-.loose { position: relative; width: auto; padding: 0; animation: arrive 0.4s; }
+.loose { position: relative; width: auto; padding: 0; cursor: grab; touch-action: none; animation: arrive 0.4s; }
+.away { opacity: 0.3; }
+.carried { position: fixed; z-index: 1; translate: -50% -50%; scale: 1.2; pointer-events: none; filter: drop-shadow(0 6px 8px #000a); }
+
 .tag {
   position: absolute;
   top: -0.35rem;

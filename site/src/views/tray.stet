@@ -19,17 +19,30 @@ pub view Tray() {
       for index in @loose {
         strip = session.strips.get(index) else continue
         <button
-          id="strip-{index}"
+          id="loose-{index}"
           class="plain loose"
           aria-label={words.describe(index, strip)}
+          class.away={hand.carried?.index == index}
           on.click={hand.lay(index)}
+          on.pointerdown={hand.press(index, event)}
         >
           <span class="tag">{words.letter(index)}</span>
           <FlatStrip figures={strip.figures}/>
         </button>
       }
     </div>
+    <Ghost/>
   </section>
+}
+
+// A strip that's being carried follows the pointer until it's over the wheel.
+view Ghost() {
+  if hand.carried is some(held) and held.start is none {
+    strip = session.strips.get(held.index) else return
+    <div class="carried" style.left="{hand.pointer.x}px" style.top="{hand.pointer.y}px">
+      <FlatStrip figures={strip.figures}/>
+    </div>
+  }
 }
 
 view FlatStrip(figures: [Figure]) {

@@ -17,7 +17,7 @@
 .clash .inlay { fill: #a62b1c; }
 .cross { stroke: var(--shell); stroke-width: 7; stroke-linecap: round; }
 
-.strip { outline: none; transition: rotate 0.16s ease-out; animation: settle 0.3s; }
+.strip { cursor: grab; touch-action: none; outline: none; transition: rotate 0.16s ease-out; animation: settle 0.3s; }
 .edge { stroke: var(--clay-edge); stroke-width: 20; stroke-linejoin: round; }
 .clay { stroke: var(--clay); stroke-width: 15; stroke-linejoin: round; }
 .rims { fill: none; stroke: var(--clay-edge); stroke-width: 1.5; opacity: 0.5; }

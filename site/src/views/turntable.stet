@@ -2,15 +2,14 @@
 import ../hand
 import ../rules/figures { Figure }
 import ../rules/wheel { Laid, Reading }
-import ../session
 import ../words
 import ./carvings { Carving }
 import ./dial { Dial, band }
 
 pub view Turntable() {
-  live shape = Dial { size: session.current.size() }
-  live laid = session.current.laid()
-  live readings = session.current.readings()
+  live shape = Dial { size: hand.preview.size() }
+  live laid = hand.preview.laid()
+  live readings = hand.preview.readings()
   live lanes = wheel.lanes(@laid, @readings.size)
   live lane_count = max(2, (@lanes.max() else 0) + 1)
 
@@ -18,7 +17,7 @@ pub view Turntable() {
     // The wheel shrinks to make room for more lanes.
     <g class="zoom" style.scale={496.0 / @shape.rim(@lane_count)}>
       <Platter shape={@shape} lanes={@lane_count}/>
-      <Hub shape={@shape} placed={session.current.placed().size}/>
+      <Hub shape={@shape} placed={hand.preview.placed().size}/>
       <g id="ring">
         for place, reading in @readings key place {
           <Place shape={@shape} place={place} reading={reading}/>
@@ -114,6 +113,8 @@ view CurvedStrip(shape: Dial, piece: Laid, lane: Int, readings: [Reading]) {
     aria-valuetext="starts at place {piece.start + 1}"
     on.focus={hand.select(piece.index)}
     on.click={hand.select(piece.index)}
+    on.pointerdown={hand.press(piece.index, event)}
+    on.touchmove={event.prevent_default()}
     on.keydown={steer(piece.index, event)}
   >
     <path class="edge" d={@outline}/>

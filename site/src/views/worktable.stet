@@ -1,12 +1,11 @@
 // The wheel, with its advice and its buttons.
 import icons { Icon }
 import ../hand
-import ../session
 import ./advice { advise }
 import ./turntable { Turntable }
 
 pub view Worktable() {
-  live counsel = advise(session.current)
+  live counsel = advise(hand.preview)
 
   <section class="worktable" aria-label="Assemble the parade">
     <Turntable/>

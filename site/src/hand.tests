@@ -1,0 +1,96 @@
+import math { tau }
+import test_tabs { BrowserTab, css, open_blank_tab, wait }
+import ./player { drawn, make_strip }
+
+with test_tabs
+
+// Strip A is king, goat, drummer, and lies across the top. Strip B is in the tray.
+fn with_two_strips() -> BrowserTab {
+  tab = open_blank_tab()
+  tab.add_touch_screen()
+  tab.resize(1280, 800)
+  tab.visit("/")
+  make_strip(tab, "king", 3)
+  make_strip(tab, "crane", 3)
+  tab
+}
+
+// Where a place's first lane is, in the wheel's own units, of which it's 1000 across.
+fn first_lane(place: Int) -> (F64, F64) {
+  angle = F64(place) / 7.0 * tau
+  (315.0 * angle.sin(), -315.0 * angle.cos())
+}
+
+fn move_to(tab: BrowserTab, place: Int) {
+  (x, y) = first_lane(place)
+  tab.point_at(css("#wheel"), x, y)
+  wait(100ms)
+}
+
+test "a strip that's dragged from the tray lands with its middle under the pointer" {
+  tab = with_two_strips()
+  tab.hover(css(".loose"))
+  tab.pointer_down()
+  move_to(tab, 4)
+  expect drawn(tab, "#ring") == "gd.cdgk"
+  tab.pointer_up()
+  expect drawn(tab, "#ring") == "gd.cdgk" and tab.count(css(".loose")) == 0
+}
+
+test "a strip slides round by the figure that it's held by" {
+  tab = with_two_strips()
+  move_to(tab, 1)
+  tab.pointer_down()
+  for place in 2..=5 { move_to(tab, place) }
+  tab.pointer_up()
+  expect drawn(tab, "#ring") == "...kgd."
+
+  wait(1s)
+  king = tab.bounding_box(css("#strip-0 [data-figure=king]"))
+  (wheel_box, (x, y)) = (tab.bounding_box(css("#wheel")), first_lane(3))
+  expect king.x < wheel_box.x + wheel_box.width * (0.5 + x / 1000.0) < king.x + king.width
+  expect king.y < wheel_box.y + wheel_box.height * (0.5 + y / 1000.0) < king.y + king.height
+}
+
+test "a strip that's dragged off the wheel goes back to the tray" {
+  tab = with_two_strips()
+  move_to(tab, 0)
+  tab.pointer_down()
+  tab.point_at(css("#tray"), 20.0, 20.0)
+  wait(100ms)
+  expect drawn(tab, ".carried .flat") == "kgd"
+  tab.pointer_up()
+  expect drawn(tab, "#ring") == "......." and tab.count(css(".loose")) == 2
+}
+
+test "Escape puts a strip back where it was" {
+  tab = with_two_strips()
+  move_to(tab, 0)
+  tab.pointer_down()
+  move_to(tab, 2)
+  expect drawn(tab, "#ring") == ".kgd..."
+  tab.press("escape")
+  tab.pointer_up()
+  expect drawn(tab, "#ring") == "gd....k"
+}
+
+test "a finger slides a strip, unless the touch is interrupted" {
+  is_interrupted = each(false, true)
+  tab = with_two_strips()
+  (from, to) = (first_lane(0), first_lane(2))
+  tab.finger_down(css("#wheel"), from.0, from.1)
+  tab.finger_move(css("#wheel"), to.0, to.1)
+  wait(100ms)
+  expect drawn(tab, "#ring") == ".kgd..."
+  if is_interrupted { tab.cancel_touch() } else { tab.finger_up() }
+  expect drawn(tab, "#ring") == if is_interrupted { "gd....k" } else { ".kgd..." }
+}
+
+test "a tap lays a strip, and another tap selects one without moving it" {
+  tab = with_two_strips()
+  tab.tap(css(".loose"))
+  expect drawn(tab, "#ring") == "gdcdg.k"
+  tab.finger_down(css("#wheel"), 0.0, -315.0)
+  tab.finger_up()
+  expect drawn(tab, ".selected") == "kgd" and drawn(tab, "#ring") == "gdcdg.k"
+}
