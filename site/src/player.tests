@@ -9,6 +9,12 @@ pub fn make_strip(tab: BrowserTab, first: Str, length: Int) {
   wait(2s)
 }
 
+// Places are numbered from 1, as the page numbers them.
+pub fn pencil_in(tab: BrowserTab, place: Int, figure: Str) {
+  tab.press_in(css(".place:nth-of-type({place})"), "enter")
+  tab.click("Pencil in a {figure}")
+}
+
 // The figures that are drawn in the `<g>` children of an element, by their first letters. A child
 // that has no figure gives a dot.
 pub fn drawn(tab: BrowserTab, parent: Str) -> Text {

@@ -12,11 +12,6 @@
 .hub .small { font: 20px var(--font-sans); }
 .direction { fill: none; stroke: var(--gold); stroke-width: 3; stroke-linecap: round; stroke-linejoin: round; }
 
-.inlay { fill: var(--shell); transition: fill 0.2s; }
-.blank .inlay { fill: #45362b; }
-.clash .inlay { fill: #a62b1c; }
-.cross { stroke: var(--shell); stroke-width: 7; stroke-linecap: round; }
-
 .strip { cursor: grab; touch-action: none; outline: none; transition: rotate 0.16s ease-out; animation: settle 0.3s; }
 .edge { stroke: var(--clay-edge); stroke-width: 20; stroke-linejoin: round; }
 .clay { stroke: var(--clay); stroke-width: 15; stroke-linejoin: round; }

@@ -5,8 +5,11 @@ import ../rules/wheel { Laid, Reading }
 import ../words
 import ./carvings { Carving }
 import ./dial { Dial, band }
+import ./inner_ring { PencilDialog, Place }
 
 pub view Turntable() {
+  var penciling: Int? = none
+
   live shape = Dial { size: hand.preview.size() }
   live laid = hand.preview.laid()
   live readings = hand.preview.readings()
@@ -20,7 +23,7 @@ pub view Turntable() {
       <Hub shape={@shape} placed={hand.preview.placed().size}/>
       <g id="ring">
         for place, reading in @readings key place {
-          <Place shape={@shape} place={place} reading={reading}/>
+          <Place shape={@shape} place={place} reading={reading} on.pick={@penciling = place}/>
         }
       </g>
       for at, piece in @laid {
@@ -33,6 +36,9 @@ pub view Turntable() {
       }
     </g>
   </svg>
+  if @penciling is some(place) {
+    <PencilDialog place={place} on.close={@penciling = none}/>
+  }
 }
 
 view Platter(shape: Dial, lanes: Int) {
@@ -59,33 +65,6 @@ view Hub(shape: Dial, placed: Int) {
     <text id="placed" y="14">"{placed}/{shape.size}"</text>
     <text class="small" y="44">"placed"</text>
   </g>
-}
-
-view Place(shape: Dial, place: Int, reading: Reading) {
-  <g
-    class="place"
-    class.blank={reading == :blank}
-    class.clash={reading == :clash}
-    transform="rotate({shape.degrees(F64(place))})"
-    role="img"
-    aria-label="Place {place + 1}: {describe(reading)}"
-  >
-    <path class="inlay" d={shape.tile()}/>
-    if reading.figure() is some(figure) {
-      <g transform="translate(0 {-shape.ring()}) scale(0.92)"><Carving figure={figure}/></g>
-    } else if reading == :clash {
-      <path class="cross" d="M-14 {-shape.ring() - 14.0}l28 28m0-28-28 28"/>
-    }
-  </g>
-}
-
-fn describe(reading: Reading) -> Text {
-  match reading {
-    :blank => "empty"
-    :clash => "the strips disagree"
-    :shown(figure) => figure.name
-    :penciled(figure) => "{figure.name}, penciled in"
-  }
 }
 
 view CurvedStrip(shape: Dial, piece: Laid, lane: Int, readings: [Reading]) {
