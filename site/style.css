@@ -22,7 +22,7 @@ body {
   background: radial-gradient(ellipse 65% 70% at 54% 52%, #382a1f, var(--night)) var(--night);
 }
 
-h1, h2, h3 { margin: 0; font-weight: 500; letter-spacing: 0; color: var(--shell); }
+h1, h2, h3 { margin: 0; font-family: var(--font-heading); font-weight: 500; letter-spacing: 0; color: var(--shell); }
 p { margin: 0; }
 
 [data-stone="limestone"] { --stone: #a69d88; }

@@ -1,6 +1,7 @@
 import widgets/tooltips
 import ./session
 import ./views/bench { Bench }
+import ./views/finale { Finale }
 import ./views/materials { Shading }
 import ./views/tray { Tray }
 import ./views/worktable { Worktable }
@@ -9,10 +10,14 @@ view Page() {
   <div class="dark gallery" data-stone={session.exhibit.name}>
     <Shading/>
     <header><h1>"The Parade on the Seal"</h1></header>
-    <main class="workroom">
-      <div class="supplies"><Bench/><Tray/></div>
-      <Worktable/>
-    </main>
+    if session.current.is_over() { <Finale/> } else { <Workroom/> }
     <tooltips.Tooltips/>
   </div>
+}
+
+view Workroom() {
+  <main class="workroom">
+    <div class="supplies"><Bench/><Tray/></div>
+    <Worktable/>
+  </main>
 }

@@ -1,6 +1,7 @@
 // What page tests do as a player. The first seal's parade is: king, goat, drummer, goat, crane,
 // drummer, goat.
 import test_tabs { BrowserTab, css, wait }
+import ./rules/spelling { spelled }
 
 pub fn make_strip(tab: BrowserTab, first: Str, length: Int) {
   tab.click("Start from a {first}")
@@ -13,6 +14,11 @@ pub fn make_strip(tab: BrowserTab, first: Str, length: Int) {
 pub fn pencil_in(tab: BrowserTab, place: Int, figure: Str) {
   tab.press_in(css(".place:nth-of-type({place})"), "enter")
   tab.click("Pencil in a {figure}")
+}
+
+pub fn pencil_and_roll_out(tab: BrowserTab, letters: Str) {
+  for place, figure in spelled(letters) { pencil_in(tab, place + 1, figure.name) }
+  tab.click("Roll out the parade")
 }
 
 // The figures that are drawn in the `<g>` children of an element, by their first letters. A child

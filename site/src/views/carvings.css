@@ -17,3 +17,24 @@
 .gold { fill: var(--ink, #f5bd3c); stroke: currentColor; stroke-width: 1.3; }
 
 .portrait { display: block; width: 100%; }
+
+/* On the march, each moving part swings about its joint. */
+.leg, .staff, .beater, .head, .jar, .tail { transform-box: fill-box; }
+.leg { transform-origin: 50% 0; --swing: 17deg; }
+.leg.other { --swing: -17deg; }
+.staff { transform-origin: 0 32%; --swing: 5deg; }
+.beater { transform-origin: 0 100%; --swing: 22deg; }
+.head { transform-origin: 50% 100%; --swing: 5deg; }
+.jar { transform-origin: 50% 100%; --swing: 4deg; }
+.tail { transform-origin: 100% 100%; --swing: 12deg; }
+
+:global(.marching) .carving { animation: bob 0.2s ease-in-out infinite alternate; }
+:global(.marching) :is(.leg, .staff, .beater, .head, .jar, .tail) {
+  animation: swing 0.4s ease-in-out infinite alternate;
+}
+
+@keyframes bob { to { translate: 0 -1.5px; } }
+@keyframes swing {
+  from { rotate: calc(-1 * var(--swing)); }
+  to { rotate: var(--swing); }
+}

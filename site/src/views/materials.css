@@ -2,6 +2,7 @@
 .ground { fill: var(--clay); }
 .grains { stroke: #b57c4d; stroke-width: 1.3; stroke-linecap: round; opacity: 0.55; }
 
+.flat { display: block; max-width: 100%; }
 .slab { stroke: #f1cda6; stroke-width: 1.5; }
 .underside { fill: var(--clay-edge); }
 .rims { stroke: var(--clay-edge); stroke-width: 2; stroke-linecap: round; opacity: 0.55; }

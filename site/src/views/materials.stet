@@ -78,9 +78,13 @@ pub view Cylinder(figures: [Figure], x: F64, turn: F64 = 0.0) {
   </g>
 }
 
+pub fn seal_x(length: Int, progress: F64) -> F64 {
+  progress * (F64(length) * cell + 2.0 * run_up) - run_up
+}
+
 // The seal crossing a slab and leaving figures behind it, as `progress` goes from 0 to 1.
 pub view Rolling(figures: [Figure], progress: F64) {
-  x = progress * (F64(figures.size) * cell + 2.0 * run_up) - run_up
+  x = seal_x(figures.size, progress)
 
   // Each figure appears while the seal is right over it.
   made = (x / cell + 0.5).floor().to_int_clamped(0, figures.size)
@@ -88,4 +92,13 @@ pub view Rolling(figures: [Figure], progress: F64) {
   <Slab length={figures.size}/>
   <g class="impression"><Frieze figures={figures[..made]}/></g>
   <Cylinder figures={figures} x={x} turn={progress * F64(figures.size - 1)}/>
+}
+
+pub view FlatStrip(figures: [Figure]) {
+  width = F64(figures.size) * cell + 28.0
+
+  <svg class="flat" viewBox="-14 -54 {width} 112" width={width / 2.1} aria-hidden="true">
+    <Slab length={figures.size}/>
+    <Frieze figures={figures}/>
+  </svg>
 }

@@ -1,6 +1,5 @@
 .panel { min-height: 7.2rem; }
 .strips { display: flex; flex-wrap: wrap; gap: 0.6rem 0.8rem; }
-.flat { display: block; }
 
 .loose { position: relative; width: auto; padding: 0; cursor: grab; touch-action: none; animation: arrive 0.4s; }
 .away { opacity: 0.3; }

@@ -1,10 +1,9 @@
 // The strips that aren't on the wheel.
 import ../hand
-import ../rules/figures { Figure }
 import ../rules/ring
 import ../session
 import ../words
-import ./materials { Frieze, Slab, cell }
+import ./materials { FlatStrip }
 
 pub view Tray() {
   live loose =
@@ -43,13 +42,4 @@ view Ghost() {
       <FlatStrip figures={strip.figures}/>
     </div>
   }
-}
-
-view FlatStrip(figures: [Figure]) {
-  width = F64(figures.size) * cell + 28.0
-
-  <svg class="flat" viewBox="-14 -54 {width} 112" width={width / 2.1} aria-hidden="true">
-    <Slab length={figures.size}/>
-    <Frieze figures={figures}/>
-  </svg>
 }

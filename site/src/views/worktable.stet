@@ -1,16 +1,24 @@
 // The wheel, with its advice and its buttons.
 import icons { Icon }
 import ../hand
+import ../session
 import ./advice { advise }
 import ./turntable { Turntable }
 
 pub view Worktable() {
   live counsel = advise(hand.preview)
+  live is_ready =
+    session.current.answer() is some(answer) and not session.current.has_ruled_out(answer)
 
   <section class="worktable" aria-label="Assemble the parade">
     <Turntable/>
     <p id="advice" role="status" class.problem={@counsel.is_warning}>{@counsel.text}</p>
-    <div class="tools"><StripTools/></div>
+    <div class="tools">
+      <StripTools/>
+      <button class="primary" disabled={not @is_ready} on.click={session.play(:roll_out)}>
+        "Roll out the parade"
+      </button>
+    </div>
   </section>
 }
 

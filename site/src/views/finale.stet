@@ -1,0 +1,29 @@
+// What's shown once a game is over.
+import ../session
+import ./materials { FlatStrip }
+import ./procession { Procession }
+
+pub view Finale() {
+  live parade = if session.current.outcome is :won(answer) {
+    answer
+  } else {
+    session.current.seal.parade
+  }
+
+  // The button that was pressed has gone, and on a phone it was far down the page.
+  task come_into_view {
+    await next_draw()
+    Window.focus("finale")
+  }
+
+  <main id="finale" tabindex="-1">
+    <Procession parade={@parade}/>
+    <div class="verdict">
+      <h2>"The parade walks again"</h2>
+      <p id="summary" class="aside">
+        "You read all {@parade.size} figures with {session.current.seal.clay_used()} clay."
+      </p>
+      <div id="whole-parade"><FlatStrip figures={@parade}/></div>
+    </div>
+  </main>
+}
