@@ -1,8 +1,11 @@
+import widgets/dialog
+import widgets/toasts
 import widgets/tooltips
 import ./session
 import ./views/bench { Bench }
 import ./views/finale { Finale }
 import ./views/materials { Shading }
+import ./views/notebook { Notebook }
 import ./views/tray { Tray }
 import ./views/worktable { Worktable }
 
@@ -11,6 +14,8 @@ view Page() {
     <Shading/>
     <header><h1>"The Parade on the Seal"</h1></header>
     if session.current.is_over() { <Finale/> } else { <Workroom/> }
+    <dialog.ConfirmDialog/>
+    <toasts.ToastList/>
     <tooltips.Tooltips/>
   </div>
 }
@@ -19,5 +24,6 @@ view Workroom() {
   <main class="workroom">
     <div class="supplies"><Bench/><Tray/></div>
     <Worktable/>
+    <Notebook/>
   </main>
 }

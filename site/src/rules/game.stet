@@ -1,6 +1,7 @@
 // One attempt at one seal, from the first impression to the verdict.
 import json { Json }
 import ./figures { Figure }
+import ./hints { Hint }
 import ./ring
 import ./seal { Seal }
 import ./wheel { Laid, Reading }
@@ -16,6 +17,7 @@ pub type Game {
   // The player's own guesses, by place.
   pencil: Map<Int, Figure> = Map(),
   pub readonly wrong_answers: List<List<Figure>> = [],
+  pub readonly was_hinted: Bool = false,
   pub readonly outcome: Outcome = :playing,
 }
   // No game is ever won with a wrong parade.
@@ -35,6 +37,7 @@ pub type Move =
   | lift(index: Int)
   | pencil(place: Int, figure: Figure)
   | erase(place: Int)
+  | take_hint
   | roll_out
   | give_up
 
@@ -61,6 +64,7 @@ pub fn Game.play(edit self, move: Move) {
     :lift(index) => _ = @starts.swap_remove(index)
     :pencil(place, figure) => if 0 <= place < @size() { @pencil[place] = figure }
     :erase(place) => _ = @pencil.swap_remove(place)
+    :take_hint => @take_hint()
     :roll_out => @roll_out()
     :give_up => @outcome = :given_up
   }
@@ -71,6 +75,14 @@ fn Game.press(edit self, first: Figure, length: Int) {
 
   // Any rotation wins, so the first strip can't be laid wrongly, and it goes straight on the wheel.
   if @seal.impressions.size == 1 { @starts[0] = (-length / 2).floor_mod(@size()) }
+}
+
+pub fn Game.hint(self) -> Hint? { hints.next_hint(@seal.impressions, @starts, @size()) }
+
+// Hearing that no strip is out of place is help too, so it counts.
+fn Game.take_hint(edit self) {
+  @was_hinted = true
+  if @hint() is some(hint) { @starts[hint.index] = hint.start }
 }
 
 fn Game.roll_out(edit self) {

@@ -1,5 +1,6 @@
 // What's shown once a game is over.
 import ../session
+import ./goals { Goals }
 import ./materials { FlatStrip }
 import ./procession { Procession }
 
@@ -19,11 +20,16 @@ pub view Finale() {
   <main id="finale" tabindex="-1">
     <Procession parade={@parade}/>
     <div class="verdict">
-      <h2>"The parade walks again"</h2>
-      <p id="summary" class="aside">
-        "You read all {@parade.size} figures with {session.current.seal.clay_used()} clay."
-      </p>
+      if session.current.outcome == :given_up {
+        <h2>"This was the parade"</h2>
+      } else {
+        <h2>"The parade walks again"</h2>
+        <p id="summary" class="aside">
+          "You read all {@parade.size} figures with {session.current.seal.clay_used()} clay."
+        </p>
+      }
       <div id="whole-parade"><FlatStrip figures={@parade}/></div>
+      <Goals/>
     </div>
   </main>
 }

@@ -1,0 +1,40 @@
+import random
+import ./exhibits { Exhibit }
+import ./game { Game }
+import ./seal { Strip }
+import ./spelling { spelled }
+
+fn made(start: Size, letters: Str) -> Impression {
+  Impression { start, strip: Strip { figures: spelled(letters), round: 0 } }
+}
+
+fn laid_at(starts: [Int]) -> Map<Int, Int> {
+  Map.of(ring.places(starts.size), index => (index, starts[index]))
+}
+
+test "the odd strip out is moved, even if it's the first" {
+  impressions = [made(0, "kg"), made(2, "dg"), made(4, "cd")]
+  expect next_hint(impressions, laid_at([0, 5, 0]), 7) == Hint { index: 0, start: 3 }
+}
+
+test "twins in each other's places need no hint" {
+  expect next_hint([made(0, "kg"), made(2, "dg"), made(5, "dg")], laid_at([0, 5, 2]), 7) is none
+}
+
+test "one hint for each strip sorts out any muddle" (exhibit: Exhibit, seed: u16) {
+  var rng = random.new(seed), muddle = Game(exhibit.carve(seed))
+  for index in 0..6 {
+    muddle.play(:press(exhibit.cast()[rng.below(muddle.size())], rng.between(2, exhibit.longest)))
+    if rng.chance(0.7) { muddle.play(:lay(index, rng.below(muddle.size()))) }
+  }
+
+  for _ in 0..6 { muddle.play(:take_hint) }
+
+  expect muddle.hint() is none and muddle.laid().size == muddle.seal.impressions.size
+  expect ring.places(muddle.size()).any(turn => {
+    muddle.laid().all(piece => {
+      piece.strip.figures
+        == ring.run(muddle.seal.parade, piece.start + turn, piece.strip.figures.size)
+    })
+  })
+}

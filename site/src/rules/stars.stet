@@ -1,0 +1,18 @@
+// The three stars that a win can earn.
+import ./game { Game }
+
+pub type Star = solved | unaided | thrifty
+
+// Whether the game has this star, or could still get it.
+pub fn Star.is_in_reach(self, played: Game, par: Int) -> Bool {
+  if played.outcome == :given_up { return false }
+  match self {
+    :solved => true
+    :unaided => played.wrong_answers.is_empty() and not played.was_hinted
+    :thrifty => played.seal.clay_used() <= par
+  }
+}
+
+pub fn earned(played: Game, par: Int) -> Int {
+  if played.outcome is :won(_) { Star.all.count(star => star.is_in_reach(played, par)) } else { 0 }
+}

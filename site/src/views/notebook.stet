@@ -1,0 +1,92 @@
+// What the strips have established so far, and help for a player who's stuck.
+import widgets/dialog
+import widgets/toasts
+import ../hand
+import ../rules/curator
+import ../rules/evidence { Possibilities }
+import ../rules/figures { Figure, how_many, kinds }
+import ../rules/seal { shortest }
+import ../session
+import ../words
+import ./carvings { Portrait }
+import ./goals { Goals }
+
+const most_counted = 20
+
+pub view Notebook() {
+  live cast = session.exhibit.cast()
+  live fitting = evidence.possibilities(@cast, session.strips, most_counted)
+
+  <aside class="panel" aria-label="Notebook">
+    <h3 class="caption">"Parades that fit your strips"</h3>
+    <Evidence fitting={@fitting}/>
+    <h3 class="caption">"On the ring"</h3>
+    <ul id="tally">
+      for kind in kinds(@cast) { <Tally figure={kind} carved={how_many(@cast, kind)}/> }
+    </ul>
+    <h3 class="caption">"Stars"</h3>
+    <Goals/>
+    <div class="help">
+      <button class="small" data-tip="Costs a star" on.click={ask_for_hint(@fitting)}>
+        "Hint"
+      </button>
+      <button class="small" on.click={await give_up()}>"Give up"</button>
+    </div>
+  </aside>
+}
+
+view Evidence(fitting: Possibilities) {
+  (count, meaning) = match fitting {
+    :many => ("Many", "You need more to go on.")
+    :exactly(1) => ("1", "You have all that you need.")
+    :exactly(several) => ("{several}", "Only one is on the seal.")
+  }
+
+  <p class="evidence" class.settled={fitting == :exactly(1)}>
+    <strong id="fitting">{count}</strong>
+    <span class="aside">{meaning}</span>
+  </p>
+}
+
+view Tally(figure: Figure, carved: Int) {
+  placed = how_many(hand.preview.placed(), figure)
+
+  <li class.complete={placed == carved} class.surplus={placed > carved}>
+    <span class="medal"><Portrait figure={figure}/></span>
+    <span class="sr-only">"{figure.title}: "</span>
+    "{placed} of {carved}"
+  </li>
+}
+
+fn ask_for_hint(fitting: Possibilities) {
+  misplaced = session.current.hint()
+  session.play(:take_hint)
+  if misplaced is some(hint) {
+    hand.select(hint.index)
+    Window.scroll_into_view("wheel")
+    toasts.show("The curator slides strip {words.letter(hint.index)} into place.")
+  } else {
+    toasts.show(suggestion(fitting))
+  }
+}
+
+fn suggestion(fitting: Possibilities) -> Text {
+  if fitting == :exactly(1) or session.current.seal.clay_left() < shortest {
+    return "Your strips are all in place. Pencil in any gaps, and roll it out."
+  }
+
+  first = curator.next_start(session.exhibit.cast(), session.strips) else panic("there's a cast")
+  "The curator would start the next strip from a {first.name}."
+}
+
+fn give_up() {
+  detail = "You'll see the whole parade, but this carving won't earn any stars."
+  if await dialog.confirm(
+    "Give up on this seal?",
+    detail: detail,
+    accept: "Show me",
+    decline: "Keep trying",
+  ) {
+    session.play(:give_up)
+  }
+}

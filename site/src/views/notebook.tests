@@ -1,0 +1,62 @@
+import test_tabs { css, open_tab }
+import ../player { drawn, make_strip, pencil_and_roll_out }
+
+with test_tabs
+
+test "the notebook counts the parades that fit, and the figures on the ring" {
+  tab = open_tab("/")
+  expect tab.texts(css("#fitting")) == ["Many"]
+
+  // Two goats, a drummer and a crane are left, and they have 4! / 2 orders.
+  make_strip(tab, "king", 3)
+  expect tab.texts(css("#fitting")) == ["12"]
+
+  // The last goat can go on either side of the second strip.
+  make_strip(tab, "crane", 3)
+  expect tab.texts(css("#fitting")) == ["2"]
+  make_strip(tab, "goat", 3)
+  make_strip(tab, "goat", 3)
+  expect tab.texts(css("#fitting")) == ["1"]
+  expect tab.texts(css("#tally li"))
+    == ["King: 1 of 1", "Drummer: 1 of 2", "Goat: 1 of 3", "Crane: 0 of 1"]
+}
+
+test "a first try that uses exactly par earns three stars" {
+  tab = open_tab("/")
+  for _ in 0..3 { make_strip(tab, "goat", 3) }
+  tab.press_in(css("#strip-0"), "delete")
+  pencil_and_roll_out(tab, "kgdgcdg")
+  expect tab.count(css(".earned")) == 3
+}
+
+test "going over par and a wrong try each lose a star" {
+  tab = open_tab("/")
+  for _ in 0..5 { make_strip(tab, "goat", 2) }
+  expect tab.texts(css(".missed")) == ["Use 9 clay or less (missed)"]
+  tab.press_in(css("#strip-0"), "delete")
+  pencil_and_roll_out(tab, "kgdcdgg")
+  pencil_and_roll_out(tab, "kgdgcdg")
+  expect tab.texts(css(".earned")) == ["Find the parade"]
+}
+
+test "a hint lays a strip where it belongs, or else suggests a press" {
+  tab = open_tab("/")
+  make_strip(tab, "king", 3)
+  make_strip(tab, "crane", 3)
+  tab.click("Hint")
+  expect drawn(tab, "#ring") == "gd.cdgk"
+  expect tab.is_visible("The curator slides strip B into place.")
+  expect tab.texts(css(".missed")) == ["First try, with no hint (missed)"]
+  tab.click("Hint")
+  expect tab.is_visible("The curator would start the next strip from a goat.")
+}
+
+test "giving up asks first, and then shows the parade with no stars" {
+  tab = open_tab("/")
+  tab.click("Give up")
+  tab.click("Keep trying")
+  tab.click("Give up")
+  tab.click("Show me")
+  expect tab.is_visible("This was the parade") and tab.count(css(".missed")) == 3
+  expect drawn(tab, "#whole-parade .flat") == "dgkgdgc"
+}
