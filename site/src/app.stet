@@ -13,7 +13,11 @@ view Page() {
   <div class="dark gallery" data-stone={session.exhibit.name}>
     <Shading/>
     <header><h1>"The Parade on the Seal"</h1></header>
-    if session.current.is_over() { <Finale/> } else { <Workroom/> }
+    if session.current.is_over() {
+      <Finale key={session.label}/>
+    } else {
+      <Workroom key={session.label}/>
+    }
     <dialog.ConfirmDialog/>
     <toasts.ToastList/>
     <tooltips.Tooltips/>

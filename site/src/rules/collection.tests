@@ -1,0 +1,23 @@
+test "a label reads back from its code" (label: Label) { expect parse_label(label.code()) == label }
+
+test "a damaged code names no seal" {
+  expect parse_label(each("", "lapis", "lapis-", "lapis-0", "lapis--1", "lapis-10000", "jade-1"))
+    is none
+}
+
+test "each exhibit keeps its eight most recently played games" {
+  var collection = Collection()
+  collection.play(Label { exhibit: :lapis }, :press(:king, 2))
+  for number in [1, 2, 3, 4, 5, 6, 7, 8, 1, 9] {
+    collection.play(Label { exhibit: :limestone, number }, :press(:king, 2))
+  }
+
+  expect collection.entries.map(entry => Int(entry.label.number)) == [1, 3, 4, 5, 6, 7, 8, 1, 9]
+  expect collection.find(Label { exhibit: :limestone })?.seal.clay_used() == 4
+}
+
+test "the next carving skips those that were played, and wraps after the last" {
+  var collection = Collection()
+  collection.play(Label { exhibit: :lapis }, :give_up)
+  expect collection.unplayed_after(Label { exhibit: :lapis, number: 9999 }).code() == "lapis-2"
+}

@@ -1,0 +1,50 @@
+import test_tabs { css, open_tab }
+import ./player { drawn, make_strip, pencil_in }
+
+with test_tabs
+
+test "a reload keeps the wheel, and doesn't refund a strip that was still rolling" {
+  tab = open_tab("/")
+  make_strip(tab, "king", 3)
+  pencil_in(tab, 4, "crane")
+  tab.click("Press for 3 clay")
+  tab.reload()
+  expect drawn(tab, "#ring") == "gd.c..k" and drawn(tab, "#tray .flat") == "kgd"
+  expect tab.texts(css("#clay")) == ["8 of 14 left"]
+}
+
+test "an address opens its seal, and a damaged one resumes the last game" {
+  tab = open_tab("/?seal=lapis-7")
+  make_strip(tab, "goat", 6)
+  tab.visit("/?seal=jade-1")
+  expect tab.texts(css("#clay")) == ["35 of 41 left"]
+}
+
+test "two tabs that press at the same time spend from one lump" {
+  (one, other) = (open_tab("/"), open_tab("/"))
+  one.click("Press for 3 clay")
+  other.click("Press for 3 clay")
+  expect one.texts(css("#clay")) == ["8 of 14 left"]
+    and other.texts(css("#clay")) == ["8 of 14 left"]
+}
+
+test "playing another seal in a second tab leaves the first tab alone" {
+  (one, other) = (open_tab("/"), open_tab("/?seal=lapis-1"))
+  make_strip(other, "king", 4)
+  expect one.texts(css("#clay")) == ["14 of 14 left"]
+}
+
+test "the game goes on when nothing can be saved" {
+  tab = open_tab("/")
+  tab.set_storage_full(true)
+  for _ in 0..2 { make_strip(tab, "king", 3) }
+  expect tab.texts(css("#clay")) == ["8 of 14 left"]
+}
+
+test "a save that can't be read gives a new game" {
+  tab = open_tab("/")
+  tab.store(:local, "parade-on-the-seal", "[[[")
+  tab.reload()
+  make_strip(tab, "king", 3)
+  expect tab.texts(css("#clay")) == ["11 of 14 left"]
+}
