@@ -1,23 +1,28 @@
 import widgets/dialog
+import widgets/tabs
 import widgets/toasts
 import widgets/tooltips
 import ./session
 import ./views/bench { Bench }
 import ./views/finale { Finale }
+import ./views/masthead { Masthead }
 import ./views/materials { Shading }
 import ./views/notebook { Notebook }
+import ./views/placard { Placard }
 import ./views/tray { Tray }
 import ./views/worktable { Worktable }
 
 view Page() {
   <div class="dark gallery" data-stone={session.exhibit.name}>
     <Shading/>
-    <header><h1>"The Parade on the Seal"</h1></header>
-    if session.current.is_over() {
-      <Finale key={session.label}/>
-    } else {
-      <Workroom key={session.label}/>
-    }
+    <Masthead/>
+    <tabs.Panel id="exhibits" class="exhibit">
+      if session.current.is_over() {
+        <Finale key={session.label}/>
+      } else {
+        <Workroom key={session.label}/>
+      }
+    </tabs.Panel>
     <dialog.ConfirmDialog/>
     <toasts.ToastList/>
     <tooltips.Tooltips/>
@@ -26,7 +31,7 @@ view Page() {
 
 view Workroom() {
   <main class="workroom">
-    <div class="supplies"><Bench/><Tray/></div>
+    <div class="supplies"><Placard/><Bench/><Tray/></div>
     <Worktable/>
     <Notebook/>
   </main>

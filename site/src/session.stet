@@ -1,7 +1,8 @@
 // The game that's open in this tab. The address says which it is, and the browser keeps its state.
 import router
 import storage
-import ./rules/collection { Collection, parse_label }
+import ./rules/collection { Collection, Label, parse_label }
+import ./rules/exhibits { Exhibit }
 import ./rules/game { Move }
 
 live saved = storage.slot("parade-on-the-seal", Collection())
@@ -19,3 +20,11 @@ pub fn play(move: Move) {
   open_label = @label
   @saved.change(it => it.play(open_label, move))
 }
+
+pub fn open_exhibit(chosen: Exhibit) {
+  if chosen != @exhibit { open(@progress.latest_of(chosen)) }
+}
+
+pub fn open_new_carving() { open(@progress.unplayed_after(@label)) }
+
+fn open(next: Label) { router.push("?seal={next.code()}") }

@@ -1,4 +1,5 @@
 // What's shown once a game is over.
+import ../rules/exhibits { Exhibit }
 import ../session
 import ./goals { Goals }
 import ./materials { FlatStrip }
@@ -30,6 +31,16 @@ pub view Finale() {
       }
       <div id="whole-parade"><FlatStrip figures={@parade}/></div>
       <Goals/>
+      <WhereNext/>
     </div>
   </main>
+}
+
+view WhereNext() {
+  <div class="onward">
+    <button on.click={session.open_new_carving()}>"New carving of this seal"</button>
+    if Exhibit.all.get(Int(session.exhibit) + 1) is some(next) {
+      <button class="primary" on.click={session.open_exhibit(next)}>"Next: {next.title}"</button>
+    }
+  </div>
 }

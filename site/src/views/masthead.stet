@@ -1,0 +1,32 @@
+import browser
+import icons { Icon }
+import widgets/toasts
+import ../session
+import ./cabinet { Cabinet }
+
+pub view Masthead() {
+  <header>
+    <h1>"The Parade " <em>"on the"</em> " Seal"</h1>
+    <nav><Cabinet/></nav>
+    <div class="extras">
+      <Extra label="Copy a link to this seal" on.click={share()}><Icon name={icons.link}/></Extra>
+    </div>
+  </header>
+}
+
+view Extra(label: Str, children: view(), on.click) {
+  <button class="ghost icon" aria-label={label} data-tip={label} on.click={on.click()}>
+    children()
+  </button>
+}
+
+action share() {
+  skip if running
+
+  link = "{window.location.origin}{window.location.pathname}?seal={session.label.code()}"
+  if await Clipboard.write(link) {
+    toasts.show("Link copied. It opens this same carving, without your strips.")
+  } else {
+    toasts.show("This browser wouldn't copy the link. It's {link}", duration: 20s)
+  }
+}
