@@ -19,10 +19,12 @@ test "each seal keeps its own game, even if it's left in the middle of a press" 
 test "the cabinet keeps the best stars through a worse game" {
   tab = open_tab("/")
   pencil_and_roll_out(tab, "kgdgcdg")
+  wait(1s)
   tab.click("New carving of this seal")
   expect tab.address() == "/?seal=limestone-2" and drawn(tab, "#ring") == "......."
   tab.click("Give up")
   tab.click("Show me")
+  wait(1s)
   tab.click("Next: The Drummer's Seal")
   expect tab.texts(css("#clay")) == ["18 of 18 left"] and tab.count(css(".won")) == 3
   tab.click("The Goatherd's Seal, 3 of 3 stars")
@@ -53,4 +55,13 @@ test "the largest seals fit a phone, a tablet and a laptop" {
 test "clicking at random breaks nothing" {
   set_time_limit(120s)
   open_tab("/").run_random_steps(80)
+}
+
+test "the arrow keys go through the cabinet, past a seal that's finished" {
+  tab = open_tab("/")
+  pencil_and_roll_out(tab, "kgdgcdg")
+  expect tab.is_focused(css("#finale"))
+  tab.press_in("The Goatherd's Seal, 3 of 3 stars", "right")
+  for _ in 0..2 { tab.press("left") }
+  expect tab.texts(css("h2")) == ["The Seal of Four Kings"]
 }

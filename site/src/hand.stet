@@ -103,6 +103,17 @@ task cancel_on_escape {
   run while @carried is not none
 
   await Window.wait_for_key("Escape")
+  let_go()
+}
+
+task start_empty_handed {
+  restart on session.label
+
+  let_go()
+  @picked = none
+}
+
+fn let_go() {
   @drag.stop()
   @carried = none
 }

@@ -10,6 +10,7 @@ fn with_two_strips() -> BrowserTab {
   tab.add_touch_screen()
   tab.resize(1280, 800)
   tab.visit("/")
+  tab.set_frame_rate(10)
   make_strip(tab, "king", 3)
   make_strip(tab, "crane", 3)
   tab
@@ -93,4 +94,17 @@ test "a tap lays a strip, and another tap selects one without moving it" {
   tab.finger_down(css("#wheel"), 0.0, -315.0)
   tab.finger_up()
   expect drawn(tab, ".selected") == "kgd" and drawn(tab, "#ring") == "gdcdg.k"
+}
+
+test "going Back in the middle of a drag moves nothing on the other seal" {
+  tab = with_two_strips()
+  tab.click("The Drummer's Seal, 0 of 3 stars")
+  make_strip(tab, "king", 3)
+  move_to(tab, 0)
+  tab.pointer_down()
+  move_to(tab, 2)
+  tab.back()
+  move_to(tab, 3)
+  tab.pointer_up()
+  expect drawn(tab, "#ring") == "gd....k"
 }

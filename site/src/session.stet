@@ -19,6 +19,12 @@ pub live strips = @current.seal.strips()
 pub fn play(move: Move) {
   open_label = @label
   @saved.change(it => it.play(open_label, move))
+
+  // The button that ended the game goes with it, and on a phone it was far down the page.
+  if @current.is_over() {
+    Window.focus("finale")
+    Window.scroll_into_view("masthead")
+  }
 }
 
 pub fn open_exhibit(chosen: Exhibit) {
@@ -27,4 +33,7 @@ pub fn open_exhibit(chosen: Exhibit) {
 
 pub fn open_new_carving() { open(@progress.unplayed_after(@label)) }
 
-fn open(next: Label) { router.push("?seal={next.code()}") }
+fn open(next: Label) {
+  router.push("?seal={next.code()}")
+  Window.scroll_into_view("masthead")
+}

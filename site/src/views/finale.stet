@@ -12,12 +12,6 @@ pub view Finale() {
     session.current.seal.parade
   }
 
-  // The button that was pressed has gone, and on a phone it was far down the page.
-  task come_into_view {
-    await next_draw()
-    Window.focus("finale")
-  }
-
   <main id="finale" tabindex="-1">
     <Procession parade={@parade}/>
     <div class="verdict">
@@ -37,10 +31,22 @@ pub view Finale() {
 }
 
 view WhereNext() {
+  // These appear about where "Roll out the parade" was, so a double click could skip the parade.
+  var is_too_soon = true
+
+  task allow_clicks {
+    await sleep(1s)
+    @is_too_soon = false
+  }
+
   <div class="onward">
-    <button on.click={session.open_new_carving()}>"New carving of this seal"</button>
+    <button disabled={@is_too_soon} on.click={session.open_new_carving()}>
+      "New carving of this seal"
+    </button>
     if Exhibit.all.get(Int(session.exhibit) + 1) is some(next) {
-      <button class="primary" on.click={session.open_exhibit(next)}>"Next: {next.title}"</button>
+      <button class="primary" disabled={@is_too_soon} on.click={session.open_exhibit(next)}>
+        "Next: {next.title}"
+      </button>
     }
   </div>
 }

@@ -54,3 +54,10 @@ test "someone who asks for less motion gets a parade that stands still" {
   tab.click("March on")
   expect tab.count(css(".marching")) == 1
 }
+
+test "the second half of a double click can't skip the parade" {
+  tab = open_tab("/")
+  pencil_and_roll_out(tab, "kgdgcdg")
+  wait(500ms)
+  expect tab.is_disabled("Next: The Drummer's Seal") and tab.is_disabled("New carving of this seal")
+}

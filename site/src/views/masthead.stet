@@ -5,7 +5,7 @@ import ../session
 import ./cabinet { Cabinet }
 
 pub view Masthead() {
-  <header>
+  <header id="masthead">
     <h1>"The Parade " <em>"on the"</em> " Seal"</h1>
     <nav><Cabinet/></nav>
     <div class="extras">
