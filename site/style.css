@@ -60,7 +60,7 @@ p { margin: 0; }
   min-width: 0;
   padding: 0.3rem 0.15rem 0.15rem;
   border-radius: 9px;
-  background: #bf9b76;
+  background: #cfac86;
   color: #2a1d17;
   font-size: 0.8rem;
   font-weight: 600;

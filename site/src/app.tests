@@ -65,3 +65,11 @@ test "the arrow keys go through the cabinet, past a seal that's finished" {
   for _ in 0..2 { tab.press("left") }
   expect tab.texts(css("h2")) == ["The Seal of Four Kings"]
 }
+
+test "the guide opens, and closes again" {
+  tab = open_tab("/")
+  tab.click("How to play")
+  expect tab.is_visible("How to read a seal")
+  tab.click("Back to the clay")
+  expect not tab.is_visible("How to read a seal")
+}

@@ -2,10 +2,12 @@
 .lump p { font-size: 0.85rem; color: var(--faint); }
 .lump strong { font: 600 1.35rem/1 var(--font-heading); color: var(--clay); }
 
-.pellets { grid-column: 1 / -1; display: flex; gap: 2px; }
+.pellets { grid-column: 1 / -1; display: flex; gap: 2px; align-items: center; height: 1rem; }
 .pellet {
   flex: 1;
-  height: 1rem;
+  min-width: 0;
+  max-height: 1rem;
+  aspect-ratio: 0.8;
   border-radius: 48% 52% 45% 55%;
   background: radial-gradient(circle at 35% 30%, #dba674, var(--clay-edge));
   transition: opacity 0.5s, scale 0.5s, translate 0.2s;

@@ -11,6 +11,6 @@
 .cross { stroke: var(--shell); stroke-width: 7; stroke-linecap: round; }
 .unknown { fill: #9b846c; font: 42px var(--font-heading); text-anchor: middle; }
 
-.choices { display: flex; gap: 0.4rem; }
+.choices { display: flex; gap: 0.4rem; margin-top: 0.8rem; }
 .choices .figure-tile { background: var(--shell); }
 .choices .used-up { background: #a08a73; }

@@ -32,7 +32,9 @@ pub view Place(shape: Dial, place: Int, reading: Reading, on.pick) {
       match reading {
         :shown(figure) | :penciled(figure) => <Carving figure={figure}/>
         :clash => <path class="cross" d="M-14-14l28 28m0-28-28 28"/>
-        :blank => <text class="unknown" y="14">"?"</text>
+        :blank => <text class="unknown" y="14" transform="rotate({-shape.degrees(F64(place))})">
+          "?"
+        </text>
       }
     </g>
   </g>

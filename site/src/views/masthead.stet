@@ -3,15 +3,22 @@ import icons { Icon }
 import widgets/toasts
 import ../session
 import ./cabinet { Cabinet }
+import ./guide { Guide }
 
 pub view Masthead() {
+  var shows_guide = false
+
   <header id="masthead">
     <h1>"The Parade " <em>"on the"</em> " Seal"</h1>
     <nav><Cabinet/></nav>
     <div class="extras">
       <Extra label="Copy a link to this seal" on.click={share()}><Icon name={icons.link}/></Extra>
+      <Extra label="How to play" on.click={@shows_guide = true}>
+        <Icon name={icons.circle_help}/>
+      </Extra>
     </div>
   </header>
+  if @shows_guide { <Guide on.close={@shows_guide = false}/> }
 }
 
 view Extra(label: Str, children: view(), on.click) {

@@ -7,7 +7,7 @@
 
 #tally { display: grid; grid-template-columns: repeat(auto-fill, minmax(6rem, 1fr)); gap: 0.35rem; margin: 0; padding: 0; }
 li { display: flex; gap: 0.5rem; align-items: center; margin: 0; font-size: 0.9rem; color: var(--faint); }
-.medal { width: 1.9rem; padding: 0.1rem 0.2rem; border-radius: 6px; background: #bf9b76; }
+.medal { width: 1.9rem; padding: 0.1rem 0.2rem; border-radius: 6px; background: #cfac86; }
 .complete { color: var(--shell); }
 .complete .medal { background: var(--shell); }
 .surplus { color: var(--alarm); font-weight: 700; }

@@ -1,9 +1,11 @@
-#wheel { display: block; width: min(100%, max(100dvh - 12.5rem, 24rem)); aspect-ratio: 1; user-select: none; -webkit-user-select: none; }
+#wheel { display: block; width: min(100%, max(100dvh - 11.8rem, 24rem)); aspect-ratio: 1; user-select: none; -webkit-user-select: none; }
 .zoom { transition: scale 0.3s; }
 
 .platter { fill: #33261d; stroke: #62492f; stroke-width: 4; }
 .groove { fill: none; stroke: #1f1712; }
 .spoke { stroke: #33261d; stroke-width: 3; }
+.studs { fill: none; stroke: #b98c38; stroke-width: 4.5; stroke-dasharray: 0 1; stroke-linecap: round; }
+.inscription { fill: #a98a62; font: italic 38px var(--font-heading); text-anchor: middle; }
 .bezel { fill: #120d0a; stroke: #b98c38; stroke-width: 3; }
 
 .hub circle { fill: color-mix(in srgb, var(--stone) 62%, black); stroke: #dca73e; stroke-width: 5; }

@@ -20,6 +20,7 @@ pub view Turntable() {
     // The wheel shrinks to make room for more lanes.
     <g class="zoom" style.scale={496.0 / @shape.rim(@lane_count)}>
       <Platter shape={@shape} lanes={@lane_count}/>
+      if @laid.is_empty() { <Inscription shape={@shape}/> }
       <Hub shape={@shape} placed={hand.preview.placed().size}/>
       <g id="ring">
         for place, reading in @readings key place {
@@ -53,7 +54,26 @@ view Platter(shape: Dial, lanes: Int) {
       transform="rotate({shape.degrees(F64(place) + 0.5)})"
     />
   }
+  <circle class="studs" r={shape.rim(lanes) - 7.0} pathLength="120"/>
   <circle class="bezel" r={shape.hub() + band + 4.0}/>
+}
+
+// An empty wheel says what it's for.
+view Inscription(shape: Dial) {
+  (outer, inner) = (shape.lane(1) - 11.0, shape.lane(0) - 11.0)
+
+  <defs>
+    <path id="outer-line" d="M{-outer} 0a1 1 0 0 1 {2.0 * outer} 0"/>
+    <path id="inner-line" d="M{-inner} 0a1 1 0 0 1 {2.0 * inner} 0"/>
+  </defs>
+  <text class="inscription">
+    <textPath href="#outer-line" startOffset="50%">
+      "Lay your strips of clay round the wheel,"
+    </textPath>
+  </text>
+  <text class="inscription">
+    <textPath href="#inner-line" startOffset="50%">"and slide them until they agree."</textPath>
+  </text>
 }
 
 // The seal, seen from its end.
