@@ -52,29 +52,20 @@ pub view Bench() {
     </svg>
     <StartPicker chosen={edit @first} is_enabled={@can_press}/>
     <div class="order">
-      <div class="lengths" role="group" aria-label="Length">
-        <span class="caption">"Length"</span>
-        <div class="segmented">
-          for choice in shortest..=session.current.seal.longest {
-            <button
-              aria-label="{choice} figures"
-              aria-pressed={choice == @length}
-              disabled={choice > @clay}
-              on.click={@wanted_length = choice}
-            >
-              "{choice}"
-            </button>
-          }
-        </div>
-      </div>
+      <LengthPicker chosen={@length} clay={@clay} on.choose={@wanted_length = value}/>
       <button
-        id="press"
         class="primary"
         disabled={not @can_press}
         class.waiting={press.running}
         on.click={press()}
       >
-        if @can_press { "Press for {@length} clay" } else { "Out of clay" }
+        if @can_press {
+          "Press for {@length} clay"
+        } else if @clay > 0 {
+          "Too little clay"
+        } else {
+          "Out of clay"
+        }
       </button>
     </div>
     <p class="sr-only" role="status">{@announcement}</p>
@@ -93,6 +84,24 @@ view Lump(left: Int, whole: Int, wanted: Int) {
           class.spent={unit >= left}
           class.wanted={left - wanted <= unit < left}
         ></span>
+      }
+    </div>
+  </div>
+}
+
+view LengthPicker(chosen: Int, clay: Int, on.choose: Int) {
+  <div class="lengths" role="group" aria-label="Length">
+    <span class="caption">"Length"</span>
+    <div class="segmented">
+      for choice in shortest..=session.current.seal.longest {
+        <button
+          aria-label="{choice} figures"
+          aria-pressed={choice == chosen}
+          disabled={choice > clay}
+          on.click={on.choose(choice)}
+        >
+          "{choice}"
+        </button>
       }
     </div>
   </div>

@@ -55,3 +55,9 @@ test "the seal uses each goat before it goes back to one, as the bench says" {
 
   expect [1, 2, 3].map(n => drawn(tab, ".loose:nth-child({n}) .flat")) == ["gk", "gc", "gd"]
 }
+
+test "one unit of clay is too little for a strip" {
+  tab = open_tab("/")
+  for length in [3, 3, 3, 2, 2] { make_strip(tab, "goat", length) }
+  expect tab.texts(css("#clay")) == ["1 of 14 left"] and tab.is_disabled("Too little clay")
+}
