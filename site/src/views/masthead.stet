@@ -1,6 +1,7 @@
 import browser
 import icons { Icon }
 import widgets/toasts
+import ../music
 import ../session
 import ./cabinet { Cabinet }
 import ./guide { Guide }
@@ -12,6 +13,12 @@ pub view Masthead() {
     <h1>"The Parade " <em>"on the"</em> " Seal"</h1>
     <nav><Cabinet/></nav>
     <div class="extras">
+      <Extra
+        label={if music.is_on { "Turn the sound off" } else { "Turn the sound on" }}
+        on.click={music.toggle()}
+      >
+        <Icon name={if music.is_on { icons.volume_2 } else { icons.volume_x }}/>
+      </Extra>
       <Extra label="Copy a link to this seal" on.click={share()}><Icon name={icons.link}/></Extra>
       <Extra label="How to play" on.click={@shows_guide = true}>
         <Icon name={icons.circle_help}/>

@@ -1,5 +1,6 @@
 // The clay and the stone, as they're seen from above.
 import math { pi }
+import ../music
 import ../rules/figures { Figure }
 import ./carvings { Carving }
 
@@ -84,14 +85,20 @@ pub fn seal_x(length: Int, progress: F64) -> F64 {
 
 // The seal crossing a slab and leaving figures behind it, as `progress` goes from 0 to 1.
 pub view Rolling(figures: [Figure], progress: F64) {
-  x = seal_x(figures.size, progress)
+  live x = seal_x(figures.size, progress)
 
   // Each figure appears while the seal is right over it.
-  made = (x / cell + 0.5).floor().to_int_clamped(0, figures.size)
+  live made = (@x / cell + 0.5).floor().to_int_clamped(0, figures.size)
+
+  task sound_each_figure {
+    restart on @made
+
+    if figures.get(@made - 1) is some(newest) { music.pluck(newest) }
+  }
 
   <Slab length={figures.size}/>
-  <g class="impression"><Frieze figures={figures[..made]}/></g>
-  <Cylinder figures={figures} x={x} turn={progress * F64(figures.size - 1)}/>
+  <g class="impression"><Frieze figures={figures[..@made]}/></g>
+  <Cylinder figures={figures} x={@x} turn={progress * F64(figures.size - 1)}/>
 }
 
 pub view FlatStrip(figures: [Figure]) {

@@ -1,6 +1,7 @@
 // The seal rolls out its whole parade. Then the clay fades, the sun rises, and the figures march.
 import icons { Icon }
 import ../motion
+import ../music
 import ../rules/figures { Figure, names }
 import ../rules/ring
 import ./carvings { Carving }
@@ -10,7 +11,10 @@ import ./scenery { Scenery }
 // This many figures on each side of the middle are enough to fill the picture.
 const reach = 7
 const time_per_figure = 260ms
+
+// Together, these match the 0.4 seconds that a step takes in carvings.css.
 const figures_per_second = 0.625
+const steps_per_figure = 4.0
 
 pub view Procession(parade: [Figure]) {
   var progress = 0.0
@@ -59,6 +63,7 @@ view Marchers(parade: [Figure], is_moving: Bool) {
   // How many figures have gone past the middle.
   var marched = 0.0
   live passed = @marched.floor().to_int() else 0
+  live steps = (@marched * steps_per_figure).floor().to_int() else 0
 
   task march {
     run while is_moving
@@ -69,6 +74,13 @@ view Marchers(parade: [Figure], is_moving: Bool) {
       @marched += min(now - last_frame, 250.0) / 1000.0 * figures_per_second
       last_frame = now
     }
+  }
+
+  task play_tune {
+    restart on @steps
+
+    if @steps % 2 == 0 { music.drum() }
+    music.pluck(parade[@steps % parade.size])
   }
 
   <g id="marchers" class.marching={is_moving} transform="translate({@marched * cell} 0)">
