@@ -1,5 +1,7 @@
 import test_tabs { css, open_tab, role, wait }
-import ./player { drawn, make_strip, pencil_and_roll_out }
+import ./player { drawn, make_strip, pencil_and_roll_out, pencil_in }
+import ./rules/ring { places }
+import ./rules/spelling { spelled }
 
 with test_tabs
 
@@ -72,4 +74,41 @@ test "the guide opens, and closes again" {
   expect tab.is_visible("How to read a seal")
   tab.click("Back to the clay")
   expect not tab.is_visible("How to read a seal")
+}
+
+test "the largest seal can be played to the end on the curator's advice" {
+  tab = open_tab("/?seal=lapis-1")
+  tab.set_frame_rate(10)
+  for _ in 0..5 {
+    tab.click("Hint")
+    advised = ["king", "drummer", "goat"].first_where(
+      name => tab.screen().contains("next strip from a {name}.")
+    )
+    make_strip(tab, advised else "nobody", 6)
+    if tab.count(css(".loose")) > 0 { tab.click("Hint") }
+    wait(10s)
+  }
+
+  expect tab.texts(css("#fitting")) == ["1"]
+  for place, figure in spelled(turned_to_match(drawn(tab, "#ring"), "kdkgdggkdgdgdggkdg")) {
+    if tab.count(css(".blank:nth-of-type({place + 1})")) > 0 {
+      pencil_in(tab, place + 1, figure.name)
+    }
+  }
+
+  tab.click("Roll out the parade")
+  expect tab.texts(css("#summary")) == ["You read all 18 figures with 30 clay."]
+  expect tab.texts(css(".onward button")) == ["New carving of this seal"]
+}
+
+// The rotation of a parade that agrees with a ring, in which dots are gaps.
+fn turned_to_match(partial: Str, parade: Str) -> Text {
+  for turn in 0..parade.size {
+    turned = parade[turn..] + parade[..turn]
+    if places(parade.size).all(at => partial[at] == '.' or partial[at] == turned[at]) {
+      return turned
+    }
+  }
+
+  panic("the ring isn't part of the parade")
 }

@@ -1,8 +1,7 @@
-import test_tabs { browser_only, open_tab, wait }
+import test_tabs { open_tab, wait }
 
 // A test can't listen, but it fails if the browser refuses any of the calls.
 test "a parade can be played with the sound on" with test_tabs {
-  browser_only()
   tab = open_tab("/")
   tab.set_frame_rate(5)
   tab.click("Turn the sound on")

@@ -119,6 +119,11 @@ pub fn Game.placed(self) -> List<Figure> { @readings().filter_map(reading => rea
 
 // This is none until every place has a figure.
 pub fn Game.answer(self) -> List<Figure>? {
+  claim (result is none) == any reading in @readings() { reading is :blank | :clash }
+  claim if result is some(answer) {
+    every place, reading in @readings() { reading.figure() == answer[place] }
+  }
+
   placed = @placed()
   if placed.size == @size() { placed } else { none }
 }
