@@ -1,4 +1,5 @@
-import test_tabs { BrowserTab, css, open_tab }
+import math { tau }
+import test_tabs { BrowserTab, css, open_tab, wait }
 import ../player { drawn, make_strip }
 
 with test_tabs
@@ -51,6 +52,10 @@ test "the advice points out one figure too many" {
   for _ in 0..2 { make_strip(tab, "king", 2) }
   tab.click("Strip B: king, goat")
   expect tab.texts(css("#advice")) == ["The ring has 2 kings, but the seal has only 1."]
+  expect tab.texts(css("#tally .surplus")) == ["King: 2 of 1"]
+  tab.click("Return to the tray")
+  expect tab.count(css("#tally .surplus")) == 0
+  expect tab.texts(css("#tally .complete")) == ["King: 1 of 1"]
 }
 
 test "the advice points out twins that can't be the same run" {
@@ -59,4 +64,26 @@ test "the advice points out twins that can't be the same run" {
   tab.click("Strip B: drummer, goat")
   for _ in 0..2 { tab.click("Slide counterclockwise") }
   expect tab.has_text(css("#advice"), "Strips A and B began at different drummers")
+}
+
+// Measures the place that each figure is over on the screen, and its band, counted from the ring.
+fn measured(tab: BrowserTab, parent: Str) -> List<(Int, Int)> {
+  whole = tab.bounding_box(css("#wheel"))
+  radius = whole.width / 2.0
+  tab.bounding_boxes(css("{parent} .carving")).map(box => {
+    x = (box.x + box.width / 2.0 - whole.x) / radius - 1.0
+    y = (box.y + box.height / 2.0 - whole.y) / radius - 1.0
+    place = (x.atan2(-y) / tau * 7.0).round().to_int_clamped(-7, 7).floor_mod(7)
+    (place, [0.5, 0.74].count(boundary => x.hypot(y) > boundary))
+  })
+}
+
+test "each figure is drawn over its own place, and a strip that overlaps goes a lane further out" {
+  tab = with_two_strips()
+  tab.click(strip_b)
+  for _ in 0..2 { tab.click("Slide clockwise") }
+  wait(1s)
+  expect measured(tab, "#ring") == [(0, 0), (1, 0), (4, 0), (5, 0)]
+  expect measured(tab, "#strip-0") == [(6, 1), (0, 1), (1, 1)]
+  expect measured(tab, "#strip-1") == [(4, 2), (5, 2), (6, 2)]
 }
