@@ -1,4 +1,5 @@
 // The line under the wheel, which names the first thing that needs the player's attention.
+import ../rules/evidence
 import ../rules/figures { how_many, kinds }
 import ../rules/game { Game }
 import ../rules/seal { shortest }
@@ -41,7 +42,9 @@ fn next_step(current: Game) -> Text {
   gaps = current.size() - current.placed().size
   to_fill = "{gaps.with_noun("place", "places")} to fill."
 
-  if gaps == 0 {
+  if gaps == 0 and not is_determined(current) {
+    "The ring is full, but more than one parade fits your strips. Rolling it out is a gamble."
+  } else if gaps == 0 {
     "The ring is full. Roll it out when you're sure."
   } else if current.seal.impressions.is_empty() {
     "{current.size()} figures walk round this seal. Press it into the clay to see a few of them."
@@ -52,4 +55,8 @@ fn next_step(current: Game) -> Text {
   } else {
     "{to_fill} Pick a gap to pencil in a figure."
   }
+}
+
+fn is_determined(current: Game) -> Bool {
+  evidence.possibilities(current.seal.cast(), current.seal.strips(), 1) == :exactly(1)
 }

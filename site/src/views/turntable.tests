@@ -1,6 +1,6 @@
 import math { tau }
 import test_tabs { BrowserTab, css, open_tab, wait }
-import ../player { drawn, make_strip }
+import ../player { drawn, make_strip, pencil_in }
 
 with test_tabs
 
@@ -64,6 +64,15 @@ test "the advice points out twins that can't be the same run" {
   tab.click("Strip B: drummer, goat")
   for _ in 0..2 { tab.click("Slide counterclockwise") }
   expect tab.has_text(css("#advice"), "Strips A and B began at different drummers")
+}
+
+test "a full ring is called a gamble until the strips leave one parade" {
+  tab = with_two_strips()
+  tab.press_in(strip_b, "enter")
+  pencil_in(tab, 6, "goat")
+  expect tab.has_text(css("#advice"), "Rolling it out is a gamble.")
+  make_strip(tab, "goat", 3)
+  expect tab.texts(css("#advice")) == ["The ring is full. Roll it out when you're sure."]
 }
 
 // Measures the place that each figure is over on the screen, and its band, counted from the ring.
