@@ -60,3 +60,12 @@ test "giving up asks first, and then shows the parade with no stars" {
   expect tab.is_visible("This was the parade") and tab.count(css(".missed")) == 3
   expect drawn(tab, "#whole-parade .flat") == "dgkgdgc"
 }
+
+test "going Back while the question is open doesn't give up on another seal" {
+  tab = open_tab("/")
+  tab.click("The Drummer's Seal, 0 of 3 stars")
+  tab.click("Give up")
+  tab.back()
+  expect not tab.is_visible("Show me")
+  expect tab.texts(css("#clay")) == ["14 of 14 left"]
+}
