@@ -1,5 +1,7 @@
 import test_tabs { css, open_tab }
 import ./player { drawn, make_strip, pencil_in }
+import ./rules/spelling { initials }
+import ./words
 
 with test_tabs
 
@@ -47,4 +49,20 @@ test "a save that can't be read gives a new game" {
   tab.reload()
   make_strip(tab, "king", 3)
   expect tab.texts(css("#clay")) == ["11 of 14 left"]
+}
+
+// The rules' tests run as native code. This shows that the page's JavaScript carves the same seals.
+test "a link gives the page the parade and the strips that the rules' tests pin" {
+  (kind, number) = (Exhibit.all[each(0..6)], each(1, 9999))
+  var carving = kind.carve(number)
+  tab = open_tab("/?seal={kind.name}-{number}")
+  for index in 0..3 {
+    carving.press(:goat, kind.longest)
+    make_strip(tab, "goat", kind.longest)
+    expect tab.is_visible(words.describe(index, carving.strips()[index]))
+  }
+
+  tab.click("Give up")
+  tab.click("Show me")
+  expect drawn(tab, "#whole-parade .flat") == initials(carving.parade)
 }

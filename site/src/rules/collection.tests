@@ -1,5 +1,10 @@
 test "a label reads back from its code" (label: Label) { expect parse_label(label.code()) == label }
 
+test "the seals keep the names that links give them" {
+  expect Exhibit.all.map(exhibit => Label { exhibit, number: 12 }.code())
+    == ["limestone-12", "serpentine-12", "hematite-12", "carnelian-12", "chalcedony-12", "lapis-12"]
+}
+
 test "a damaged code names no seal" {
   expect parse_label(each("", "lapis", "lapis-", "lapis-0", "lapis--1", "lapis-10000", "jade-1"))
     is none

@@ -7,3 +7,7 @@ pub fn spelled(letters: Str) -> List<Figure> {
       else panic("no such figure")
   )
 }
+
+pub fn initials(figures: [Figure]) -> Text {
+  figures.map(figure => "{figure.name.first_bytes(1)}").join("")
+}
