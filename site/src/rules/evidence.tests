@@ -1,4 +1,5 @@
 import random
+import ./curator
 import ./exhibits { Exhibit }
 import ./seal { Seal }
 import ./spelling { spelled }
@@ -45,19 +46,117 @@ fn could_make(parade: [Figure], strips: [Strip], used: [(Int, Int)]) -> Bool {
   false
 }
 
-test "the search agrees with trying every order" (seed: u16, presses: u8) {
-  var rng = random.new(seed), parade = spelled("kkddggg")
-  rng.shuffle(edit parade)
-  var pressed = Seal(parade, List.filled_by(7, _ => rng.below(100)), 100, 4)
-  for _ in 0..presses % 9 { pressed.press(parade[rng.below(7)], rng.between(2, 4)) }
-
+fn fitting_orders(pressed: Seal) -> List<List<Figure>> {
   var fitting = List<List<Figure>>()
-  for order in orders(parade).filter(order => could_make(order, pressed.strips(), [])) {
+  for order in orders(pressed.parade).filter(order => could_make(order, pressed.strips(), [])) {
     if not fitting.any(other => ring.is_rotation(other, order)) { fitting.push(order) }
   }
 
+  fitting
+}
+
+// After the first two, these have no lone figure, so a parade can be a rotation of itself.
+const small_casts: List<Text> = ["kkddggg", "kddgggc", "kkddgg", "ddddgggg", "gggg"]
+
+test "the search agrees with trying every order" (seed: u16, presses: u8) {
+  var rng = random.new(seed), parade = spelled(small_casts[each(0..small_casts.size)])
+  rng.shuffle(edit parade)
+  var pressed = Seal(parade, List.filled_by(parade.size, _ => rng.below(100)), 100, 4)
+  for _ in 0..presses % 9 {
+    pressed.press(parade[rng.below(parade.size)], rng.between(2, 4))
+  }
+
+  fitting = fitting_orders(pressed)
   expect fitting.any(other => ring.is_rotation(other, parade))
-  expect possibilities(pressed.cast(), pressed.strips(), 50) == :exactly(fitting.size)
+  expect possibilities(pressed.cast(), pressed.strips(), 60) == :exactly(fitting.size)
+  expect count_by_jigsaw(pressed.cast(), pressed.strips(), 60) == :exactly(fitting.size)
+}
+
+// A large cast has too many orders to try. So the second model lays each strip at every start, as a
+// patient player might, and tries every order of just the figures that are left over.
+type Jigsaw { cast: List<Figure>, limit: Int, solutions: Set<List<Int>> = Set() }
+
+fn count_by_jigsaw(cast: [Figure], strips: [Strip], limit: Int) -> Possibilities {
+  var jigsaw = Jigsaw { cast, limit }
+  longest_first = strips.sorted_by(piece => -piece.figures.size)
+  jigsaw.lay(List<Figure?>.filled(cast.size, none), longest_first, [])
+  if jigsaw.solutions.size > limit { :many } else { :exactly(jigsaw.solutions.size) }
+}
+
+fn Jigsaw.lay(edit self, wheel: [Figure?], strips: [Strip], used: [(Int, Int)]) {
+  var left_over = copy @cast
+  for figure in wheel.filter_map(place => place) {
+    _ = left_over.remove(left_over.find(figure) else return)
+  }
+
+  if @solutions.size > @limit { return }
+  if strips.first() is some(next) {
+    for start in 0..if used.is_empty() { 1 } else { wheel.size } {
+      if used.has((start, next.round)) { continue }
+      covered = overlaid(wheel, next.figures, start) else continue
+      @lay(covered, strips[1..], used + [(start, next.round)])
+    }
+  } else if wheel.find(none) is some(gap) {
+    for figure in Set.of(left_over) { @lay(overlaid(wheel, [figure], gap) else continue, [], []) }
+  } else {
+    numbers = wheel.filter_map(place => place).map(figure => Int(figure))
+    turns = List.filled_by(numbers.size, cut => numbers[cut..] + numbers[..cut])
+    @solutions.add(turns.sorted()[0])
+  }
+}
+
+fn overlaid(wheel: [Figure?], run: [Figure], start: Int) -> List<Figure?>? {
+  var covered = wheel.list()
+  for step, figure in run {
+    place = (start + step) % wheel.size
+    if covered[place] is some(there) and there != figure { return none }
+    covered[place] = figure
+  }
+
+  covered
+}
+
+test "on every seal, the count agrees with the jigsaw after each press" {
+  set_time_limit(5m)
+  exhibit = Exhibit.all[each(0..6)]
+  var counts = Set<Possibilities>()
+  for number in 1..=60 {
+    var rng = random.new(number), pressed = exhibit.carve(number)
+    while pressed.clay_left() >= 2 {
+      length = min(rng.between(2 + number % 2, exhibit.longest), pressed.clay_left())
+      pressed.press(pressed.parade[rng.below(pressed.parade.size)], length)
+
+      // The notebook counts up to 20, and the advice and the curator up to 1.
+      for limit in [20, 1] {
+        count = possibilities(exhibit.cast(), pressed.strips(), limit)
+        expect count == count_by_jigsaw(exhibit.cast(), pressed.strips(), limit)
+        counts.add(count)
+      }
+    }
+  }
+
+  expect counts.has(:many) and counts.has(:exactly(1)) and counts.size >= 8
+}
+
+test "the jigsaw agrees that the curator's strips leave one parade, within par" {
+  set_time_limit(5m)
+  exhibit = Exhibit.all[each(0..6)]
+  for number in 1..=500 {
+    var pressed = exhibit.carve(number)
+    while exhibit.par - pressed.clay_used() >= 2 {
+      first = curator.next_start(exhibit.cast(), pressed.strips()) else panic("there's a cast")
+      pressed.press(first, min(exhibit.longest, exhibit.par - pressed.clay_used()))
+    }
+
+    expect count_by_jigsaw(exhibit.cast(), pressed.strips(), 1) == :exactly(1)
+  }
+}
+
+test "short strips on the largest seal can stop the search, which then gives no count" {
+  strips = "kd kg gd dd gk gg gg gg gg kd gg gg kk".words().list().map(letters => strip(letters))
+  expect searched(Exhibit.lapis.cast(), strips, 20).visited.size == max_drafts + 1
+  expect possibilities(Exhibit.lapis.cast(), strips, 20) == :many
+  expect count_by_jigsaw(Exhibit.lapis.cast(), strips, 20) == :many
 }
 
 test "the search finishes on real seals, even if the clay goes on the shortest strips" {
