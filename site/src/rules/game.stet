@@ -3,7 +3,7 @@ import json { Json }
 import ./figures { Figure }
 import ./hints { Hint }
 import ./ring
-import ./seal { Seal }
+import ./seal { Seal, is_fair_press }
 import ./wheel { Laid, Reading }
 
 // A win keeps the parade as the player turned it, so that it rolls out in their order.
@@ -29,7 +29,11 @@ pub fn Game.new(take carving: Seal) -> Game { Game { seal: carving } }
 
 pub fn Game.size(self) -> Size { @seal.parade.size }
 
-pub fn Game.is_over(self) -> Bool { @outcome != :playing }
+pub fn Game.is_over(self) -> Bool {
+  claim result == (@outcome is :won(_) | :given_up)
+
+  @outcome != :playing
+}
 
 pub type Move =
   | press(first: Figure, length: Int)
@@ -46,6 +50,9 @@ pub fn Game.play(edit self, move: Move) {
   claim if old @is_over() { identical(self, old self) }
   claim @seal.parade == old @seal.parade and @seal.lump == old @seal.lump
   claim if move is not :press(_, _) { identical(@seal, old @seal) }
+  claim if not old @is_over() and move is :press(first, length) {
+    is_fair_press(old @seal, @seal, first, length)
+  }
 
   // Rolling out wins with any rotation of the parade, and nothing else wins.
   claim if not old @is_over() {

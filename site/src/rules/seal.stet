@@ -65,21 +65,65 @@ pub fn Seal.new(
   Seal { parade, tie_breaks, lump, longest }
 }
 
-pub fn Seal.clay_used(self) -> Int { @impressions.sum(cost) }
+// The lump, less a unit for each figure that has been impressed.
+pub spec fn unspent(seal: Seal) -> Int {
+  seal.lump - seal.impressions.sum(made => made.strip.figures.size)
+}
+
+pub fn Seal.clay_used(self) -> Int {
+  claim result == @lump - unspent(self)
+
+  @impressions.sum(cost)
+}
 
 pub fn Seal.clay_left(self) -> Int {
   claim result >= 0
+  claim result == unspent(self)
 
   @lump - @clay_used()
 }
 
-pub fn Seal.strips(self) -> List<Strip> { @impressions.map(made => made.strip) }
+pub fn Seal.strips(self) -> List<Strip> {
+  claim result.size == @impressions.size
+  claim every index, made in @impressions { result[index] == made.strip }
+
+  @impressions.map(made => made.strip)
+}
 
 // Who is in the parade, in an order that says nothing about where they walk.
 pub fn Seal.cast(self) -> List<Figure> { @parade.sorted_by(figure => Int(figure)) }
 
+// All that the spec says of asking a seal for `length` figures from `first`, as a relation between
+// the seal before and after. Each layer between the page and the seal claims this.
+pub spec fn is_fair_press(was: Seal, now: Seal, first: Figure, length: Int) -> Bool {
+  if not (was.parade.has(first) and shortest <= length <= min(was.longest, unspent(was))) {
+    return identical(now, was)
+  }
+
+  made = now.impressions.last() else return false
+  is_same_stone(now, was)
+    and now.impressions == was.impressions + [made]
+    and made.strip.figures.size == length
+    and made.strip.figures[0] == first
+    and unspent(now) == unspent(was) - length
+    and every place, figure in was.parade {
+      figure != first
+        or was.impressions.count(other => other.start == made.start)
+          <= was.impressions.count(other => other.start == place)
+    }
+}
+
+// Two seals differ in nothing but their impressions.
+pub spec fn is_same_stone(one: Seal, other: Seal) -> Bool {
+  one.parade == other.parade
+    and one.tie_breaks == other.tie_breaks
+    and one.lump == other.lump
+    and one.longest == other.longest
+}
+
 // Makes an impression of `length` figures that begins with `first`.
 pub fn Seal.press(edit self, first: Figure, length: Int) {
+  claim is_fair_press(old self, self, first, length)
   claim succeeds == (@parade.has(first) and shortest <= length <= min(@longest, old @clay_left()))
   claim identical(self, Seal { ..old self, impressions: @impressions })
   claim if fails { identical(self, old self) }
