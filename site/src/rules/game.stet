@@ -62,6 +62,41 @@ pub fn Game.play(edit self, move: Move) {
         and ring.is_recut(answer, @seal.parade))
   }
 
+  // The same, going by where the player laid each strip and what they penciled in.
+  claim if not old @is_over() and move == :roll_out {
+    (@outcome is :won(_)) == any cut in 0..@seal.parade.size {
+      (old self).spells(@seal.parade[cut..] + @seal.parade[..cut])
+    }
+  }
+
+  claim if not old @is_over() and @outcome is :won(answer) { (old self).spells(answer) }
+  claim if not old @is_over() { (@outcome == :given_up) == (move == :give_up) }
+
+  // A strip lies where the player last laid it. Only a hint, or the first press, lays one for them.
+  claim if not old @is_over() and move != :take_hint {
+    every index: Int {
+      match move {
+        :lay(moved, start) if moved == index and 0 <= index < @seal.impressions.size =>
+          @starts.get(index) == start.floor_mod(@seal.parade.size)
+        :lift(moved) if moved == index => not @starts.has(index)
+        :press(_, _)
+          if index == 0 and old @seal.impressions.size == 0 and @seal.impressions.size == 1 =>
+            @starts.has(index)
+        else => @starts.get(index) == (old @starts).get(index)
+      }
+    }
+  }
+
+  claim if not old @is_over() {
+    every place in 0..@seal.parade.size {
+      match move {
+        :pencil(marked, figure) if marked == place => @pencil.get(place) == figure
+        :erase(marked) if marked == place => not @pencil.has(place)
+        else => @pencil.get(place) == (old @pencil).get(place)
+      }
+    }
+  }
+
   if @is_over() { return }
   match move {
     :press(first, length) => @press(first, length)
@@ -108,6 +143,18 @@ pub fn Game.has_ruled_out(self, answer: [Figure]) -> Bool {
 pub fn Game.start_of(self, index: Int) -> Int? { @starts.get(index) }
 
 pub fn Game.laid(self) -> List<Laid> {
+  claim every piece in result {
+    0 <= piece.index < @seal.impressions.size
+      and piece.strip == @seal.impressions[piece.index].strip
+      and @starts.get(piece.index) == piece.start
+  }
+
+  claim every index in 0..@seal.impressions.size {
+    if @starts.has(index) {
+      any piece in result { piece.index == index }
+    }
+  }
+
   var laid = List<Laid>()
   for index, made in @seal.impressions {
     if @start_of(index) is some(start) { laid.push(Laid { index, start, strip: made.strip }) }
@@ -116,19 +163,57 @@ pub fn Game.laid(self) -> List<Laid> {
   laid
 }
 
+// A strip that the player has laid has this figure over this place, counting clockwise from where
+// they laid its first figure.
+pub spec fn Game.lies_over(self, place: Int, figure: Figure) -> Bool {
+  any index, made in @seal.impressions {
+    @starts.get(index) is some(start) and any step, impressed in made.strip.figures {
+      impressed == figure and (start + step).floor_mod(@seal.parade.size) == place
+    }
+  }
+}
+
+// The player has put this figure at this place, by strips that agree or else by the pencil.
+pub spec fn Game.has_put(self, place: Int, figure: Figure) -> Bool {
+  (@lies_over(place, figure) or @pencil.get(place) == figure)
+    and every other: Figure { other == figure or not @lies_over(place, other) }
+}
+
 pub fn Game.readings(self) -> List<Reading> {
+  claim result.size == @seal.parade.size
+  claim every place, reading in result {
+    every figure: Figure { (reading.figure() == figure) == @has_put(place, figure) }
+  }
+
   laid = @laid()
+  prove every piece in laid { piece.strip.figures.size <= @size() }
+  prove every place in 0..@size() {
+    every figure: Figure {
+      @lies_over(place, figure) == any piece in laid { piece.puts(figure, place, @size()) }
+    }
+  }
+
   List.filled_by(@size(), place => wheel.reading(laid, place, @size(), @pencil.get(place)))
 }
 
 // The figures that the wheel shows, in order, without its blanks and clashes.
 pub fn Game.placed(self) -> List<Figure> { @readings().filter_map(reading => reading.figure()) }
 
+// The player has put these figures round the whole wheel, from place 0.
+pub spec fn Game.spells(self, answer: [Figure]) -> Bool {
+  answer.size == @seal.parade.size and every place, figure in answer { @has_put(place, figure) }
+}
+
 // This is none until every place has a figure.
 pub fn Game.answer(self) -> List<Figure>? {
   claim (result is none) == any reading in @readings() { reading is :blank | :clash }
   claim if result is some(answer) {
     every place, reading in @readings() { reading.figure() == answer[place] }
+  }
+
+  claim if result is some(answer) { @spells(answer) }
+  claim every answer: List<Figure> {
+    if @spells(answer) { result == answer }
   }
 
   placed = @placed()

@@ -15,9 +15,25 @@ pub fn Reading.figure(self) -> Figure? {
   }
 }
 
+// Counting clockwise from the strip's first figure, this figure falls on this place.
+pub spec fn Laid.puts(self, figure: Figure, place: Int, size: Int) -> Bool {
+  size > 0 and any step, impressed in @strip.figures {
+    impressed == figure and (@start + step).floor_mod(size) == place
+  }
+}
+
 // The figure that lies over a place, on a wheel of `size` places.
 pub fn Laid.over(self, place: Int, size: Int) -> Figure? {
   require size > 0
+  claim if 0 <= place < size and @strip.figures.size <= size {
+    every figure: Figure { (result == figure) == @puts(figure, place, size) }
+  }
+
+  prove if 0 <= place < size {
+    every step in 0..size {
+      ((@start + step).floor_mod(size) == place) == ((place - @start).floor_mod(size) == step)
+    }
+  }
 
   @strip.figures.get((place - @start).floor_mod(size))
 }
@@ -33,6 +49,11 @@ pub fn reading(laid: [Laid], place: Int, size: Int, pencil: Figure?) -> Reading 
   claim if result is :shown(figure) { seen.has(figure) }
   claim seen.is_empty() == (result is :blank | :penciled(_))
   claim if seen.is_empty() { result.figure() == pencil }
+  claim if 0 <= place < size and every piece in laid { piece.strip.figures.size <= size } {
+    every figure: Figure {
+      seen.has(figure) == any piece in laid { piece.puts(figure, place, size) }
+    }
+  }
 
   above = laid.filter_map(piece => piece.over(place, size))
   if above.first() is some(first) {
