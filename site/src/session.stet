@@ -13,7 +13,7 @@ var resumed = @saved.value.latest()
 
 pub live label = parse_label(router.query("seal") else "") else @resumed
 pub live exhibit = @label.exhibit
-pub live current = @progress.find(@label) else @label.new_game()
+pub live current = @progress.game_of(@label)
 pub live strips = @current.seal.strips()
 
 pub fn play(move: Move) {

@@ -2,6 +2,7 @@
 import json { Json }
 import ./exhibits { Exhibit }
 import ./game { Game, Move }
+import ./seal { is_fair_press }
 import ./stars
 
 const last_number = 9999
@@ -41,6 +42,9 @@ pub fn Collection.find(self, label: Label) -> Game? {
   @entries.last_where(entry => entry.label == label)?.played
 }
 
+// The game that the page shows for a label.
+pub fn Collection.game_of(self, label: Label) -> Game { @find(label) else label.new_game() }
+
 pub fn Collection.best(self, exhibit: Exhibit) -> Int { @best_stars.get(exhibit) else 0 }
 
 pub fn Collection.latest(self) -> Label {
@@ -59,16 +63,66 @@ pub fn Collection.unplayed_after(self, take label: Label) -> Label {
   }
 }
 
+// Every game but `label`'s is as it was. The one exception is that if its exhibit had eight others,
+// the least recently played of those is forgotten.
+spec fn keeps_the_others(was: Collection, now: Collection, label: Label) -> Bool {
+  rivals = was.entries
+    .filter(entry => entry.label != label)
+    .map(entry => entry.label)
+    .filter(other => other.exhibit == label.exhibit)
+  every other: Label {
+    if rivals.size >= 8 and other == rivals[0] {
+      now.find(other) is none
+    } else {
+      other == label or identical(now.find(other), was.find(other))
+    }
+  }
+}
+
 pub fn Collection.play(edit self, label: Label, move: Move) {
+  // The move is made once, in the game that it names, which becomes the latest.
+  spec was = (old self).game_of(label)
+  claim @find(label) is some(now) and identical(now, was.after(move))
+  claim if not was.is_over() and move is :press(first, length) {
+    is_fair_press(was.seal, @game_of(label).seal, first, length)
+  }
+
+  claim @latest() == label
+  claim keeps_the_others(old self, self, label)
+
   // Stars that have been earned are never taken away.
   claim every exhibit: Exhibit { @best(exhibit) >= (old self).best(exhibit) }
 
-  var played = @find(label) else label.new_game()
+  var played = @game_of(label)
   played.play(move)
   @best_stars[label.exhibit] = max(@best(label.exhibit), stars.earned(played, label.exhibit.par))
+  @keep(label, played)
+}
 
+fn Collection.keep(edit self, label: Label, take played: Game) {
+  claim @find(label) is some(kept) and identical(kept, played)
+  claim @latest() == label and identical(@best_stars, old @best_stars)
+  claim keeps_the_others(old self, self, label)
+
+  proof dropping_a_label(@entries, label)
   @entries.retain(entry => entry.label != label)
+  rivals = @entries.map(entry => entry.label).filter(other => other.exhibit == label.exhibit)
+  if rivals.size >= kept_per_exhibit {
+    proof dropping_a_label(@entries, rivals[0])
+    @entries.retain(entry => entry.label != rivals[0])
+  }
+
   @entries.push(Entry { label, played })
-  siblings = @entries.map(entry => entry.label).filter(other => other.exhibit == label.exhibit)
-  if siblings.size > kept_per_exhibit { @entries.retain(entry => entry.label != siblings[0]) }
+}
+
+proof fn dropping_a_label(entries: [Entry], dropped: Label) {
+  claim every other: Label {
+    other == dropped
+      or identical(
+        entries.filter(entry => entry.label != dropped).last_where(entry => entry.label == other),
+        entries.last_where(entry => entry.label == other),
+      )
+  }
+
+  if entries.size > 0 { dropping_a_label(entries[..entries.size - 1], dropped) }
 }

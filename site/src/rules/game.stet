@@ -112,6 +112,12 @@ pub fn Game.play(edit self, move: Move) {
   }
 }
 
+// The game as a move would leave it.
+pub fn Game.after(take self, move: Move) -> Game {
+  @play(move)
+  self
+}
+
 fn Game.press(edit self, first: Figure, length: Int) {
   @seal.press(first, length) catch _ { return }
 
