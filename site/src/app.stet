@@ -2,6 +2,7 @@ import widgets/dialog
 import widgets/tabs
 import widgets/toasts
 import widgets/tooltips
+import ./rules/collection
 import ./session
 import ./views/bench { Bench }
 import ./views/finale { Finale }
@@ -11,6 +12,11 @@ import ./views/notebook { Notebook }
 import ./views/placard { Placard }
 import ./views/tray { Tray }
 import ./views/worktable { Worktable }
+
+// Every move that's saved goes through one function, and no handler gives up without asking.
+claim never uses collection.Collection.play except [session.play]
+claim never uses Storage.set except [session.play]
+claim before session.play(move) { move != :give_up or dialog.confirm returned true }
 
 view Page() {
   <div class="dark gallery" data-stone={session.exhibit.name}>

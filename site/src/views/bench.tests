@@ -61,3 +61,17 @@ test "one unit of clay is too little for a strip" {
   for length in [3, 3, 3, 2, 2] { make_strip(tab, "goat", length) }
   expect tab.texts(css("#clay")) == ["1 of 14 left"] and tab.is_disabled("Too little clay")
 }
+
+test "each figure's button and each length's make the press that they name" {
+  tab = open_tab("/?seal=chalcedony-1")
+  for (first, length) in [
+    ("king", 2), ("drummer", 3), ("goat", 4), ("crane", 5), ("bearer", 2), ("lion", 3),
+  ] {
+    make_strip(tab, first, length)
+  }
+
+  expect drawn(tab, "#strip-0") == "kc"
+  expect [1, 2, 3, 4, 5].map(n => drawn(tab, ".loose:nth-child({n}) .flat"))
+    == ["dcb", "glcg", "cgdkb", "bd", "lcg"]
+  expect tab.texts(css("#clay")) == ["13 of 32 left"]
+}
