@@ -2,7 +2,10 @@ import widgets/dialog
 import widgets/tabs
 import widgets/toasts
 import widgets/tooltips
+import ./hand
 import ./rules/collection
+import ./rules/game
+import ./rules/seal
 import ./session
 import ./views/bench { Bench }
 import ./views/finale { Finale }
@@ -17,6 +20,11 @@ import ./views/worktable { Worktable }
 claim never uses collection.Collection.play except [session.play]
 claim never uses Storage.set except [session.play]
 claim before session.play(move) { move != :give_up or dialog.confirm returned true }
+
+// Nothing peeks at the parade by playing on a copy, and only the Hint button asks for a hint.
+claim never uses game.Game.play except [session.play, hand.with_drop]
+claim never uses seal.Seal.press except [game.Game.play, collection.Label.new_game]
+claim never uses game.Game.hint except [game.Game.play, notebook.ask_for_hint]
 
 view Page() {
   <div class="dark gallery" data-stone={session.exhibit.name}>

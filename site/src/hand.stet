@@ -32,6 +32,9 @@ var pressed_bearing = 0.0
 pub live preview = with_drop(session.current, @carried)
 
 fn with_drop(take current: Game, held: Carried?) -> Game {
+  // A preview is free, so it mustn't try a move that asks anything of the seal.
+  claim before Game.play(_, move) { move is :lay(_, _) | :lift(_) }
+
   if held is some(strip) { current.play(strip.drop_move()) }
   current
 }

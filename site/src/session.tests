@@ -54,15 +54,16 @@ test "a save that can't be read gives a new game" {
 // The rules' tests run as native code. This shows that the page's JavaScript carves the same seals.
 test "a link gives the page the parade and the strips that the rules' tests pin" {
   (kind, number) = (Exhibit.all[each(0..6)], each(1, 9999))
-  var carving = kind.carve(number)
+  var twin = Label { exhibit: kind, number }.new_game()
   tab = open_tab("/?seal={kind.name}-{number}")
   for index in 0..3 {
-    carving.press(:goat, kind.longest)
+    twin.play(:press(:goat, kind.longest))
     make_strip(tab, "goat", kind.longest)
-    expect tab.is_visible(words.describe(index, carving.strips()[index]))
+    expect tab.is_visible(words.describe(index, twin.seal.strips()[index]))
   }
 
+  twin.play(:give_up)
   tab.click("Give up")
   tab.click("Show me")
-  expect drawn(tab, "#whole-parade .flat") == initials(carving.parade)
+  expect drawn(tab, "#whole-parade .flat") == twin.revealed().map(parade => initials(parade))
 }

@@ -35,6 +35,18 @@ pub fn Game.is_over(self) -> Bool {
   @outcome != :playing
 }
 
+// The parade, once the game is over.
+pub fn Game.revealed(self) -> List<Figure>? {
+  claim (result is none) == (@outcome == :playing)
+  claim if result is some(parade) { ring.is_recut(parade, @seal.parade) }
+
+  match @outcome {
+    :playing => none
+    :won(answer) => answer
+    :given_up => @seal.parade
+  }
+}
+
 pub type Move =
   | press(first: Figure, length: Int)
   | lay(index: Int, start: Int)
@@ -113,7 +125,7 @@ pub fn Game.play(edit self, move: Move) {
 }
 
 // The game as a move would leave it.
-pub fn Game.after(take self, move: Move) -> Game {
+internal fn Game.after(take self, move: Move) -> Game {
   @play(move)
   self
 }

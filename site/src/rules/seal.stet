@@ -16,14 +16,15 @@ pub Impression is Json
 
 pub type Refusal = not_carved | wrong_length | too_little_clay
 
+// The parade is the secret, and so is where each impression began. No view can read either.
 pub type Seal {
-  pub readonly parade: List<Figure>,
+  internal readonly parade: List<Figure>,
   // Between places that are used equally, the lower number wins. If the earlier place won, the
   // order of the strips would give away the order of the parade.
   tie_breaks: List<Int>,
   pub readonly lump: Size,
   pub readonly longest: Size,
-  pub readonly impressions: List<Impression> = [],
+  internal readonly impressions: List<Impression> = [],
 }
   claim @parade.size > 0 and @tie_breaks.size == @parade.size and @longest <= @parade.size
   // Every impression is an unbroken run of the parade.

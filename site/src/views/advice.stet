@@ -46,9 +46,9 @@ fn next_step(current: Game) -> Text {
     "The ring is full, but more than one parade fits your strips. Rolling it out is a gamble."
   } else if gaps == 0 {
     "The ring is full. Roll it out when you're sure."
-  } else if current.seal.impressions.is_empty() {
+  } else if current.seal.strips().is_empty() {
     "{current.size()} figures walk round this seal. Press it into the clay to see a few of them."
-  } else if current.laid().size < current.seal.impressions.size {
+  } else if current.laid().size < current.seal.strips().size {
     "Bring a strip from the tray, and overlap it where the figures match."
   } else if current.seal.clay_left() >= shortest {
     "{to_fill} Press another strip, or pick a gap to pencil in a figure."

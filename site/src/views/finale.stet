@@ -6,24 +6,20 @@ import ./materials { FlatStrip }
 import ./procession { Procession }
 
 pub view Finale() {
-  live parade = if session.current.outcome is :won(answer) {
-    answer
-  } else {
-    session.current.seal.parade
-  }
+  parade = session.current.revealed() else return
 
   <main id="finale" tabindex="-1">
-    <Procession parade={@parade}/>
+    <Procession parade={parade}/>
     <div class="verdict">
       if session.current.outcome == :given_up {
         <h2>"This was the parade"</h2>
       } else {
         <h2>"The parade walks again"</h2>
         <p id="summary" class="aside">
-          "You read all {@parade.size} figures with {session.current.seal.clay_used()} clay."
+          "You read all {parade.size} figures with {session.current.seal.clay_used()} clay."
         </p>
       }
-      <div id="whole-parade"><FlatStrip figures={@parade}/></div>
+      <div id="whole-parade"><FlatStrip figures={parade}/></div>
       <Goals/>
       <WhereNext/>
     </div>
