@@ -6,6 +6,8 @@ import ./ring
 import ./seal { Seal, is_fair_press }
 import ./wheel { Laid, Reading }
 
+part secrecy
+
 // A win keeps the parade as the player turned it, so that it rolls out in their order.
 pub type Outcome = playing | won(List<Figure>) | given_up
 pub Outcome is Json
@@ -173,8 +175,13 @@ pub fn Game.laid(self) -> List<Laid> {
     }
   }
 
+  claim result.map(piece => piece.index)
+    == range_list(0, @seal.impressions.size).filter(at => @starts.has(at))
+
   var laid = List<Laid>()
   for index, made in @seal.impressions {
+    invariant laid.map(piece => piece.index) == range_list(0, index).filter(at => @starts.has(at))
+
     if @start_of(index) is some(start) { laid.push(Laid { index, start, strip: made.strip }) }
   }
 

@@ -3,6 +3,8 @@ import json { Json }
 import ./figures { Figure }
 import ./ring
 
+part proofs/seal
+
 // One figure by itself would show nothing new.
 pub const shortest = 2
 
@@ -62,6 +64,7 @@ pub fn Seal.new(
 ) -> Seal {
   require parade.size > 0 and tie_breaks.size == parade.size and longest <= parade.size
   claim result.clay_left() == lump
+  claim is_evenly_used(result)
 
   Seal { parade, tie_breaks, lump, longest }
 }
@@ -106,12 +109,24 @@ pub spec fn is_fair_press(was: Seal, now: Seal, first: Figure, length: Int) -> B
     and now.impressions == was.impressions + [made]
     and made.strip.figures.size == length
     and made.strip.figures[0] == first
+    and made.strip.round == was.impressions.count(other => other.start == made.start)
     and unspent(now) == unspent(was) - length
     and every place, figure in was.parade {
       figure != first
         or was.impressions.count(other => other.start == made.start)
           <= was.impressions.count(other => other.start == place)
     }
+}
+
+// No occurrence of a figure has been started from twice more than another. A new seal is like this,
+// and every press keeps it so.
+pub spec fn is_evenly_used(seal: Seal) -> Bool {
+  every one, figure in seal.parade {
+    every other, twin in seal.parade {
+      figure != twin
+        or times_started(seal.impressions, one) <= times_started(seal.impressions, other) + 1
+    }
+  }
 }
 
 // Two seals differ in nothing but their impressions.
@@ -125,6 +140,7 @@ pub spec fn is_same_stone(one: Seal, other: Seal) -> Bool {
 // Makes an impression of `length` figures that begins with `first`.
 pub fn Seal.press(edit self, first: Figure, length: Int) {
   claim is_fair_press(old self, self, first, length)
+  claim if is_evenly_used(old self) { is_evenly_used(self) }
   claim succeeds == (@parade.has(first) and shortest <= length <= min(@longest, old @clay_left()))
   claim identical(self, Seal { ..old self, impressions: @impressions })
   claim if fails { identical(self, old self) }
