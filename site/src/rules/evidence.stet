@@ -1,7 +1,7 @@
 // Works out which parades could have made a set of strips. It's given only what a player can see.
 import ./figures { Figure, kinds }
 import ./ring
-import ./seal { Strip }
+import ./seal { Impression, Strip }
 
 part proofs/evidence
 
@@ -11,21 +11,61 @@ pub type Possibilities = exactly(Int) | many
 // The most partial rings that one search looks at, so that the page never freezes.
 const max_drafts = 4000
 
+// A parade fits if it has the whole cast, and the strips could have been pressed from it.
+pub spec fn fits(parade: [Figure], cast: [Figure], strips: [Strip]) -> Bool {
+  parade.size > 0 and is_permutation(parade, cast) and any impressions: List<Impression> {
+    impressions.map(made => made.strip) == strips and could_press(parade, impressions)
+  }
+}
+
+// Each strip is a run of the parade, and no two of one round start from the same place.
+spec fn could_press(parade: [Figure], impressions: [Impression]) -> Bool {
+  every later, made in impressions {
+    made.start < parade.size
+      and has_run(parade, made.strip.figures, made.start)
+      and every earlier in 0..later {
+        impressions[earlier].start != made.start
+          or impressions[earlier].strip.round != made.strip.round
+      }
+  }
+}
+
 spec fn has_run(parade: [Figure], run: [Figure], start: Int) -> Bool {
   parade.size > 0
     and start >= 0
     and every step, figure in run { parade[(start + step) % parade.size] == figure }
 }
 
+pub spec fn is_among(parade: [Figure], counted: [List<Figure>]) -> Bool {
+  any other in counted { ring.is_recut(other, parade) }
+}
+
 // Counts the parades that fit, if there are at most `limit`. Rotations count as one parade.
 pub fn possibilities(cast: [Figure], strips: [Strip], limit: Int) -> Possibilities {
+  // No parade is missed: each that fits is a rotation of one that was counted.
+  claim if result is :exactly(count) {
+    any counted: List<List<Figure>> {
+      counted.size == count and every parade: List<Figure> {
+        if fits(parade, cast, strips) { is_among(parade, counted) }
+      }
+    }
+  }
+
   search = searched(cast, strips, limit)
   if search.has_stopped() { :many } else { :exactly(search.found.size) }
 }
 
 fn searched(cast: [Figure], strips: [Strip], limit: Int) -> Search {
-  var search = Search { needs: needs_of(strips), limit }
+  claim result.has_stopped() or every parade: List<Figure> {
+    if fits(parade, cast, strips) { is_among(parade, result.found) }
+  }
+
+  var search = Search { cast: proof_only(cast), needs: needs_of(strips), limit }
   var draft = Draft { places: List<Figure?>.filled(cast.size, none), unplaced: cast.list() }
+
+  spec top = strips.max_by(strip => strip.figures.size)?.figures else []
+  proof any_parade_can_be_turned(search, strips, top)
+  proof an_empty_draft_leads_anywhere(draft, cast)
 
   // Any parade can be turned so that its longest strip starts at the top.
   if strips.max_by(strip => strip.figures.size) is some(longest) {
@@ -33,6 +73,7 @@ fn searched(cast: [Figure], strips: [Strip], limit: Int) -> Search {
   }
 
   search.explore(draft)
+  proof if not search.has_stopped() { nothing_is_missed(search, draft.places, strips, top) }
   search
 }
 
@@ -69,6 +110,10 @@ fn Draft.at(self, place: Int) -> Figure? { @places[place % @places.size] }
 // Returns none if the run clashes with what's there, or needs more of a figure than are left.
 fn Draft.with_run(self, run: [Figure], start: Int) -> Draft? {
   claim if result is some(filled) { filled.comes_from(self) }
+  claim if result is some(filled) and run.size > 0 and @places.get(start) is some(none) {
+    filled.unplaced.size < @unplaced.size
+  }
+
   claim every parade: List<Figure> {
     if @leads_to(parade) and has_run(parade, run, start) {
       result is some(filled) and filled.leads_to(parade)
@@ -82,6 +127,12 @@ fn Draft.with_run(self, run: [Figure], start: Int) -> Draft? {
   var next = copy self
   for step, figure in run {
     invariant next.comes_from(self)
+    invariant if step == 0 {
+      next == self
+    } else if @places.get(start) is some(none) {
+      next.unplaced.size < @unplaced.size
+    }
+
     invariant every parade: List<Figure> {
       if @leads_to(parade) and has_run(parade, run, start) { next.leads_to(parade) }
     }
@@ -135,29 +186,53 @@ fn Draft.steps_toward(self, need: Need) -> List<Draft>? {
   steps
 }
 
+// The drafts to try after this one, or none if it's a whole parade that meets every need.
+fn Draft.next_steps(self, needs: [Need]) -> List<Draft>? {
+  proved require every need in needs { need.times > 0 }
+  claim if result is some(fuller) { @splits_into(fuller, needs) } else { not @places.has(none) }
+
+  // Taking the need that has the fewest choices finds a dead end soonest.
+  choices = needs.filter_map(need => @steps_toward(need))
+  if choices.min_by(steps => steps.size) is some(fewest) { return fewest }
+
+  gap = try @places.find(none)
+  proof a_gap_has_its_figure_left(self, gap)
+  kinds(@unplaced).filter_map(kind => @with_run([kind], gap))
+}
+
 type Search {
+  cast: ProofOnly<List<Figure>>,
   needs: List<Need>,
   limit: Int,
   visited: Set<List<Figure?>> = Set(),
   found: List<List<Figure>> = [],
 }
+  claim every need in @needs { need.times > 0 }
 
 fn Search.has_stopped(self) -> Bool { @found.size > @limit or @visited.size > max_drafts }
 
 fn Search.explore(edit self, draft: Draft) {
+  proved require draft.has_cast(@cast)
+  claim @carries_on(old self)
+  claim @has_stopped() or @visited.has(draft.places)
+
   if @has_stopped() or @visited.has(draft.places) { return }
   @visited.add(draft.places)
+  spec entered = self
 
-  // Taking the need that has the fewest choices finds a dead end soonest.
-  choices = @needs.filter_map(need => draft.steps_toward(need))
-  if choices.min_by(steps => steps.size) is some(fewest) {
-    for next in fewest { @explore(next) }
-  } else if draft.places.find(none) is some(gap) {
-    for next in kinds(draft.unplaced).filter_map(kind => draft.with_run([kind], gap)) {
+  if draft.next_steps(@needs) is some(steps) {
+    for at, next in steps {
+      invariant @carries_on(entered)
+      invariant @has_stopped() or every done in steps[..at] { @visited.has(done.places) }
+
       @explore(next)
     }
   } else {
     parade = draft.places.filter_map(place => place)
+    proof a_full_draft_is_one_parade(draft.places, parade)
+    proof ring.recut_is_reflexive(parade)
     if not @found.any(other => ring.is_rotation(other, parade)) { @found.push(parade) }
   }
+
+  prove @has_stopped() or @has_followed_up(draft.places)
 }

@@ -27,3 +27,37 @@ pub fn is_rotation(other: [Figure], ring: [Figure]) -> Bool {
 
   false
 }
+
+pub proof fn recut_is_reflexive(ring: [Figure]) {
+  claim if ring.size > 0 { is_recut(ring, ring) }
+
+  prove ring == ring[0..] + ring[..0]
+}
+
+pub proof fn recut_is_symmetric(one: [Figure], other: [Figure]) {
+  require is_recut(one, other)
+  claim is_recut(other, one)
+
+  prove every cut in 0..other.size {
+    if one == other[cut..] + other[..cut] { is_recut(other, one) }
+  } by {
+    back = if cut == 0 { 0 } else { other.size - cut }
+    prove other == one[back..] + one[..back]
+  }
+}
+
+pub proof fn recut_is_transitive(last: [Figure], middle: [Figure], first: [Figure]) {
+  require is_recut(last, middle), is_recut(middle, first)
+  claim is_recut(last, first)
+
+  prove every cut in 0..first.size {
+    every again in 0..middle.size {
+      if middle == first[cut..] + first[..cut] and last == middle[again..] + middle[..again] {
+        is_recut(last, first)
+      }
+    }
+  } by {
+    both = if cut + again < first.size { cut + again } else { cut + again - first.size }
+    prove last == first[both..] + first[..both]
+  }
+}
