@@ -1,7 +1,7 @@
 // The curator is a plain, fair player, who chooses from the cast and the strips alone.
 import ./evidence
 import ./figures { Figure, how_many, kinds }
-import ./seal { Seal, Strip }
+import ./seal { Seal, Strip, is_same_stone, unspent }
 
 // The figure whose followers the strips say least about.
 pub fn next_start(cast: [Figure], strips: [Strip]) -> Figure? {
@@ -14,14 +14,30 @@ pub fn next_start(cast: [Figure], strips: [Strip]) -> Figure? {
   })
 }
 
-// Whether the curator can narrow a new seal down to one parade, with no more than `allowance` of
-// clay.
-pub fn can_solve(take specimen: Seal, allowance: Int) -> Bool {
+// The seal after the curator has pressed it, with no more than `allowance` of clay.
+pub fn examined(take specimen: Seal, allowance: Int) -> Seal {
+  claim is_same_stone(result, specimen)
+  claim result.lump - unspent(result) <= max(allowance, specimen.lump - unspent(specimen))
+
   cast = specimen.cast()
   loop {
+    invariant is_same_stone(specimen, old specimen)
+    invariant specimen.lump - unspent(specimen)
+      <= max(allowance, specimen.lump - unspent(old specimen))
+
     first = next_start(cast, specimen.strips()) else break
     specimen.press(first, min(specimen.longest, allowance - specimen.clay_used())) catch _ { break }
   }
 
-  evidence.possibilities(cast, specimen.strips(), 1) == :exactly(1)
+  specimen
+}
+
+// Whether the curator can narrow a new seal down to one parade.
+pub fn can_solve(specimen: Seal, allowance: Int) -> Bool {
+  claim if result { evidence.is_settled(examined(specimen, allowance)) }
+
+  pressed = examined(specimen, allowance)
+  cast = pressed.cast()
+  proof evidence.a_count_of_one_is_enough(pressed, cast, 1)
+  evidence.possibilities(cast, pressed.strips(), 1) == :exactly(1)
 }

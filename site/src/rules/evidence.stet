@@ -1,7 +1,7 @@
 // Works out which parades could have made a set of strips. It's given only what a player can see.
 import ./figures { Figure, kinds }
 import ./ring
-import ./seal { Impression, Strip }
+import ./seal { Impression, Seal, Strip }
 
 part proofs/evidence
 
@@ -53,6 +53,45 @@ pub fn possibilities(cast: [Figure], strips: [Strip], limit: Int) -> Possibiliti
 
   search = searched(cast, strips, limit)
   if search.has_stopped() { :many } else { :exactly(search.found.size) }
+}
+
+// Any parade that fits this seal's cast and strips would win.
+pub spec fn is_settled(pressed: Seal) -> Bool {
+  every guess: List<Figure> {
+    if fits(guess, pressed.parade, pressed.impressions.map(made => made.strip)) {
+      ring.is_recut(guess, pressed.parade)
+    }
+  }
+}
+
+// "You have all that you need" is never false, and no seal's strips rule out its own parade.
+pub proof fn a_count_of_one_is_enough(pressed: Seal, cast: [Figure], limit: Int) {
+  require is_permutation(pressed.parade, cast)
+
+  spec strips = pressed.impressions.map(made => made.strip)
+  claim fits(pressed.parade, cast, strips)
+  claim if possibilities(cast, strips, limit) returns :exactly(count) {
+    count > 1 or (count == 1 and is_settled(pressed))
+  }
+
+  prove could_press(pressed.parade, pressed.impressions)
+  prove fits(pressed.parade, cast, strips)
+  prove every guess: List<Figure> {
+    if fits(guess, pressed.parade, strips) { fits(guess, cast, strips) }
+  } by {
+    permutation_transitive(guess, pressed.parade, cast)
+  }
+
+  prove every counted: List<List<Figure>> {
+    every guess: List<Figure> {
+      if counted.size == 1 and is_among(guess, counted) and is_among(pressed.parade, counted) {
+        ring.is_recut(guess, pressed.parade)
+      }
+    }
+  } by {
+    ring.recut_is_symmetric(counted[0], guess)
+    ring.recut_is_transitive(guess, counted[0], pressed.parade)
+  }
 }
 
 fn searched(cast: [Figure], strips: [Strip], limit: Int) -> Search {

@@ -2,6 +2,7 @@
 import json { Json }
 import random
 import ./curator
+import ./evidence
 import ./figures { Figure }
 import ./ring
 import ./seal { Seal }
@@ -35,7 +36,14 @@ pub fn Exhibit.cast(self) -> List<Figure> {
 // The same number always gives the same seal. Carvings are tried until the curator can solve one
 // within par, so no seal needs more clay than it comes with.
 pub fn Exhibit.carve(self, number: Int) -> Seal {
+  claim is_permutation(result.parade, @cast()) and result.impressions.is_empty()
+  claim result.lump == @lump and result.longest == @longest
   claim curator.can_solve(result, @par)
+
+  // The curator's strips cost no more than par, and whatever fits them wins.
+  spec pressed = curator.examined(result, @par)
+  claim pressed.parade == result.parade and evidence.is_settled(pressed)
+  claim pressed.clay_used() <= @par < @lump
 
   var rng = random.stream(number, Int(self))
   loop {

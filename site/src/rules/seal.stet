@@ -95,7 +95,11 @@ pub fn Seal.strips(self) -> List<Strip> {
 }
 
 // Who is in the parade, in an order that says nothing about where they walk.
-pub fn Seal.cast(self) -> List<Figure> { @parade.sorted_by(figure => Int(figure)) }
+pub fn Seal.cast(self) -> List<Figure> {
+  claim is_permutation(@parade, result)
+
+  @parade.sorted_by(figure => Int(figure))
+}
 
 // All that the spec says of asking a seal for `length` figures from `first`, as a relation between
 // the seal before and after. Each layer between the page and the seal claims this.
