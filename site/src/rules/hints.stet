@@ -13,23 +13,23 @@ pub fn next_hint(impressions: [Impression], starts: Map<Int, Int>, size: Size) -
 }
 
 // The moves that would put every strip right, if the parade were turned by `turn` places. Strips
-// that look the same may take each other's places.
+// that look the same may take each other's places, but only within a round, or two of one round
+// could end up at the same place.
 fn corrections(
   impressions: [Impression],
   starts: Map<Int, Int>,
   size: Size,
   turn: Int,
 ) -> List<Hint> {
-  var homes = impressions.map(made => (made.strip.figures, (made.start + turn) % size))
+  var homes = impressions.map(made => (made.strip, (made.start + turn) % size))
   var strays = List<Int>()
   for index, made in impressions {
-    home =
-      homes.find_where(((run, start)) => run == made.strip.figures and starts.get(index) == start)
+    home = homes.find_where(((strip, start)) => strip == made.strip and starts.get(index) == start)
     if home is some(at) { _ = homes.remove(at) } else { strays.push(index) }
   }
 
   strays.map(index => {
-    at = homes.find_where(((run, _)) => run == impressions[index].strip.figures)
+    at = homes.find_where(((strip, _)) => strip == impressions[index].strip)
       else panic("each strip brought a home")
     Hint { index, start: homes.remove(at).1 }
   })

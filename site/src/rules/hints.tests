@@ -1,8 +1,9 @@
 import random
 import ./exhibits { Exhibit }
-import ./game { Game }
+import ./game { Game, Move }
 import ./seal { Strip }
 import ./spelling { spelled }
+import ./wheel
 
 fn made(start: Size, letters: Str) -> Impression {
   Impression { start, strip: Strip { figures: spelled(letters), round: 0 } }
@@ -21,6 +22,14 @@ test "twins in each other's places need no hint" {
   expect next_hint([made(0, "kg"), made(2, "dg"), made(5, "dg")], laid_at([0, 5, 2]), 7) is none
 }
 
+test "a hint doesn't lay two strips of one round at the same place" {
+  // Both drummers are followed by a goat. The strips start from places 4, 0 and then 4 again.
+  var muddle = Game(Exhibit.limestone.carve(1))
+  for _ in 0..3 { muddle.play(:press(:drummer, 2)) }
+  for move in [Move.lay(0, 4), :lay(2, 0), :take_hint] { muddle.play(move) }
+  expect muddle.start_of(1) == 0 and wheel.false_twins(muddle.laid()) is none
+}
+
 test "one hint for each strip sorts out any muddle" (exhibit: Exhibit, seed: u16) {
   var rng = random.new(seed), muddle = Game(exhibit.carve(seed))
   for index in 0..6 {
@@ -31,6 +40,7 @@ test "one hint for each strip sorts out any muddle" (exhibit: Exhibit, seed: u16
   for _ in 0..6 { muddle.play(:take_hint) }
 
   expect muddle.hint() is none and muddle.laid().size == muddle.seal.impressions.size
+  expect wheel.false_twins(muddle.laid()) is none
   expect ring.places(muddle.size()).any(turn => {
     muddle.laid().all(piece => {
       piece.strip.figures
