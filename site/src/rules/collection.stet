@@ -23,7 +23,11 @@ pub fn parse_label(code: Str) -> Label? {
   Label { exhibit: try Exhibit.from_name(name), number: try Number.of(try digits.to_int()) }
 }
 
-pub fn Label.new_game(self) -> Game { Game(@exhibit.carve(@number)) }
+pub fn Label.new_game(self) -> Game {
+  claim identical(result.seal, @exhibit.carve(@number))
+
+  Game(@exhibit.carve(@number))
+}
 
 data Entry { label: Label, played: Game }
 Entry is Json
@@ -92,6 +96,15 @@ pub fn Collection.play(edit self, label: Label, move: Move) {
 
   // Stars that have been earned are never taken away.
   claim every exhibit: Exhibit { @best(exhibit) >= (old self).best(exhibit) }
+  claim every exhibit: Exhibit {
+    had = (old self).best(exhibit)
+    @best(exhibit)
+      == if exhibit == label.exhibit {
+        max(had, stars.earned(@game_of(label), exhibit.par))
+      } else {
+        had
+      }
+  }
 
   var played = @game_of(label)
   played.play(move)

@@ -27,7 +27,12 @@ pub type Game {
 
 pub Game is Json
 
-pub fn Game.new(take carving: Seal) -> Game { Game { seal: carving } }
+pub fn Game.new(take carving: Seal) -> Game {
+  claim identical(result.seal, carving) and result.outcome == :playing
+  claim result.wrong_answers.is_empty() and not result.was_hinted
+
+  Game { seal: carving }
+}
 
 pub fn Game.size(self) -> Size { @seal.parade.size }
 
@@ -111,6 +116,14 @@ pub fn Game.play(edit self, move: Move) {
     }
   }
 
+  // Only a hint counts as one, and only rolling out a full ring that doesn't win is a wrong try.
+  claim if not old @is_over() { @was_hinted == (old @was_hinted or move == :take_hint) }
+  claim if move == :roll_out and old @answer() is not none and @outcome == :playing {
+    not @wrong_answers.is_empty()
+  } else {
+    @wrong_answers == old @wrong_answers
+  }
+
   if @is_over() { return }
   match move {
     :press(first, length) => @press(first, length)
@@ -158,6 +171,17 @@ fn Game.roll_out(edit self) {
 
 pub fn Game.has_ruled_out(self, answer: [Figure]) -> Bool {
   @wrong_answers.any(wrong => ring.is_rotation(answer, wrong))
+}
+
+// The page won't roll out a ring that's been ruled out, so no move may rule out the right one.
+pub proof fn the_parade_is_never_ruled_out(was: Game, move: Move, answer: [Figure]) {
+  require ring.is_recut(answer, was.seal.parade) and not was.has_ruled_out(answer)
+  claim if was.after(move) returns now { not now.has_ruled_out(answer) }
+
+  if was.answer() is some(tried) and ring.is_recut(answer, tried) {
+    ring.recut_is_symmetric(answer, tried)
+    ring.recut_is_transitive(tried, answer, was.seal.parade)
+  }
 }
 
 pub fn Game.start_of(self, index: Int) -> Int? { @starts.get(index) }

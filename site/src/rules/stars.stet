@@ -14,5 +14,9 @@ pub fn Star.is_in_reach(self, played: Game, par: Int) -> Bool {
 }
 
 pub fn earned(played: Game, par: Int) -> Int {
+  spec is_unaided = played.wrong_answers.size == 0 and not played.was_hinted
+  spec is_thrifty = played.seal.impressions.sum(made => made.strip.figures.size) <= par
+  claim result == if played.outcome is :won(_) { 1 + Int(is_unaided) + Int(is_thrifty) } else { 0 }
+
   if played.outcome is :won(_) { Star.all.count(star => star.is_in_reach(played, par)) } else { 0 }
 }
