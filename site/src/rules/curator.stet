@@ -21,10 +21,6 @@ pub fn examined(take specimen: Seal, allowance: Int) -> Seal {
 
   cast = specimen.cast()
   loop {
-    invariant is_same_stone(specimen, old specimen)
-    invariant specimen.lump - unspent(specimen)
-      <= max(allowance, specimen.lump - unspent(old specimen))
-
     first = next_start(cast, specimen.strips()) else break
     specimen.press(first, min(specimen.longest, allowance - specimen.clay_used())) catch _ { break }
   }

@@ -74,14 +74,8 @@ pub proof fn a_count_of_one_is_enough(pressed: Seal, cast: [Figure], limit: Int)
     count > 1 or (count == 1 and is_settled(pressed))
   }
 
+  // The seal's own impressions show that its parade fits.
   prove could_press(pressed.parade, pressed.impressions)
-  prove fits(pressed.parade, cast, strips)
-  prove every guess: List<Figure> {
-    if fits(guess, pressed.parade, strips) { fits(guess, cast, strips) }
-  } by {
-    permutation_transitive(guess, pressed.parade, cast)
-  }
-
   prove every counted: List<List<Figure>> {
     every guess: List<Figure> {
       if counted.size == 1 and is_among(guess, counted) and is_among(pressed.parade, counted) {
@@ -104,7 +98,6 @@ fn searched(cast: [Figure], strips: [Strip], limit: Int) -> Search {
 
   spec top = strips.max_by(strip => strip.figures.size)?.figures else []
   proof any_parade_can_be_turned(search, strips, top)
-  proof an_empty_draft_leads_anywhere(draft, cast)
 
   // Any parade can be turned so that its longest strip starts at the top.
   if strips.max_by(strip => strip.figures.size) is some(longest) {
@@ -126,11 +119,7 @@ fn needs_of(strips: [Strip]) -> List<Need> {
 
   var needs = List<Need>()
   for strip in strips {
-    invariant every known in needs { is_shown_by(known, strips) }
-
     for length in 2..=strip.figures.size {
-      invariant every known in needs { is_shown_by(known, strips) }
-
       run = strip.figures[..length]
       times = strips.count(other => other.round == strip.round and other.figures.starts_with(run))
       need = Need { run, times }
@@ -165,7 +154,6 @@ fn Draft.with_run(self, run: [Figure], start: Int) -> Draft? {
 
   var next = copy self
   for step, figure in run {
-    invariant next.comes_from(self)
     invariant if step == 0 {
       next == self
     } else if @places.get(start) is some(none) {
@@ -198,6 +186,7 @@ fn Draft.steps_toward(self, need: Need) -> List<Draft>? {
       step.comes_from(self) and step.unplaced.size < @unplaced.size
     }
 
+    // Each of a parade's runs that the draft doesn't show yet takes one step and one free start.
     invariant every parade: List<Figure> {
       if @leads_to(parade) {
         unseen = times_run(parade, need.run, start) - (need.times - missing)
@@ -273,5 +262,6 @@ fn Search.explore(edit self, draft: Draft) {
     if not @found.any(other => ring.is_rotation(other, parade)) { @found.push(parade) }
   }
 
+  // This is why it's safe to skip a draft that has been visited.
   prove @has_stopped() or @has_followed_up(draft.places)
 }

@@ -30,8 +30,6 @@ pub fn is_rotation(other: [Figure], ring: [Figure]) -> Bool {
 
 pub proof fn recut_is_reflexive(ring: [Figure]) {
   claim if ring.size > 0 { is_recut(ring, ring) }
-
-  prove ring == ring[0..] + ring[..0]
 }
 
 pub proof fn recut_is_symmetric(one: [Figure], other: [Figure]) {

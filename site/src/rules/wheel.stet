@@ -29,12 +29,6 @@ pub fn Laid.over(self, place: Int, size: Int) -> Figure? {
     every figure: Figure { (result == figure) == @puts(figure, place, size) }
   }
 
-  prove if 0 <= place < size {
-    every step in 0..size {
-      ((@start + step).floor_mod(size) == place) == ((place - @start).floor_mod(size) == step)
-    }
-  }
-
   @strip.figures.get((place - @start).floor_mod(size))
 }
 

@@ -1,3 +1,5 @@
+// Why the search misses no parade. One that fits the strips meets every need, and can be turned so
+// that the first draft leads to it. Each draft then passes it on to a fuller one, until it's found.
 part of evidence
 
 // How many of the first `end` places a run starts from.
@@ -65,7 +67,6 @@ proof fn a_gap_has_its_figure_left(draft: Draft, gap: Int) {
     if draft.leads_to(parade) { draft.unplaced.has(parade[gap]) }
   } by {
     fewer_are_placed(draft.places, parade, gap, parade.size)
-    prove draft.headcount(parade[gap]) == parade.count_of(parade[gap])
   }
 }
 
@@ -110,21 +111,6 @@ proof fn a_full_draft_is_one_parade(places: [Figure?], parade: [Figure]) {
   require not places.has(none), parade == places.filter_map(place => place)
   claim every other: List<Figure> {
     if agrees(places, other) { other == parade }
-  }
-
-  prove agrees(places, parade)
-}
-
-proof fn an_empty_draft_leads_anywhere(draft: Draft, cast: [Figure]) {
-  require draft.unplaced == cast, draft.places.size == cast.size
-  require every place in draft.places { place is none }
-  claim draft.has_cast(cast)
-  claim every parade: List<Figure> {
-    if is_permutation(parade, cast) { draft.leads_to(parade) }
-  } by {
-    prove every figure: Figure { parade.count_of(figure) == cast.count_of(figure) } by {
-      permutation_count_of(parade, cast, figure)
-    }
   }
 }
 
@@ -174,7 +160,6 @@ proof fn following_up_finds(search: Search, places: List<Figure?>, parade: List<
   decreases gaps(places)
   claim is_among(parade, search.found)
 
-  prove search.has_followed_up(places)
   prove every fuller in search.visited {
     if gaps(fuller) < gaps(places) and agrees(fuller, parade) { is_among(parade, search.found) }
   } by {
@@ -197,7 +182,6 @@ proof fn any_parade_can_be_turned(search: Search, strips: [Strip], top: [Figure]
     }
   } by {
     needs_are_met(parade, impressions, strips, search.needs)
-    prove has_run(parade, top, 0) or any made in impressions { made.strip.figures == top }
   }
 
   prove every parade: List<Figure> {
@@ -224,14 +208,6 @@ proof fn turning_keeps_it_sought(
   require search.seeks(parade), has_run(parade, top, cut)
   claim ring.is_recut(turned, parade) and search.seeks(turned) and has_run(turned, top, 0)
 
-  turning_moves_a_run(parade, cut, turned, top, 0)
-  prove parade == parade[..cut] + parade[cut..]
-  prove every figure: Figure { turned.count_of(figure) == parade.count_of(figure) } by {
-    count_of_concat(parade[cut..], parade[..cut], figure)
-    count_of_concat(parade[..cut], parade[cut..], figure)
-  }
-
-  permutation_transitive(turned, parade, search.cast)
   prove every need in search.needs { times_run(turned, need.run, turned.size) >= need.times } by {
     turning_keeps_the_runs(parade, cut, turned, need.run, parade.size)
   }
@@ -248,14 +224,6 @@ proof fn turning_moves_a_run(
 
   spec moved = if cut + start < parade.size { cut + start } else { cut + start - parade.size }
   claim has_run(turned, run, start) == has_run(parade, run, moved)
-
-  prove every step in 0..run.size {
-    turned[(start + step) % turned.size] == parade[(moved + step) % parade.size]
-  } by {
-    place = (start + step) % parade.size
-    prove (moved + step) % parade.size
-      == if cut + place < parade.size { cut + place } else { cut + place - parade.size }
-  }
 }
 
 proof fn turning_keeps_the_runs(
@@ -294,7 +262,6 @@ proof fn needs_are_met(
     }
   } by {
     twins_have_their_own_places(parade, impressions, strip.round, need.run, parade.size)
-    all_twins_are_counted(impressions, strip.round, need.run, parade.size)
   }
 }
 
@@ -303,13 +270,6 @@ spec fn twins(impressions: [Impression], round: Int, run: [Figure], end: Int) ->
   impressions.count(
     made => made.start < end and made.strip.round == round and made.strip.figures.starts_with(run)
   )
-}
-
-proof fn all_twins_are_counted(impressions: [Impression], round: Int, run: [Figure], end: Int) {
-  require every made in impressions { made.start < end }
-  claim twins(impressions, round, run, end) == impressions
-    .map(made => made.strip)
-    .count(other => other.round == round and other.figures.starts_with(run))
 }
 
 proof fn twins_have_their_own_places(

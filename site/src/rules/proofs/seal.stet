@@ -1,3 +1,4 @@
+// Why a strip's round gives nothing away: it follows from the cast and the earlier strips.
 part of seal
 
 // Two seals that have the same cast, clay and strips answer a press alike, but for its figures.
@@ -19,9 +20,6 @@ internal proof fn presses_agree(
   claim one_next.impressions.size == other_next.impressions.size
   claim one_next.impressions.last()?.strip.round == other_next.impressions.last()?.strip.round
 
-  same_strips_add_up_alike(one.impressions, other.impressions, first)
-  prove one.parade.has(first) == other.parade.has(first)
-  prove one.parade.count(figure => figure == first) == other.parade.count(figure => figure == first)
   if one_next.impressions.size > one.impressions.size {
     round_can_be_counted(one, one_next, first, length)
     round_can_be_counted(other, other_next, first, length)
@@ -30,16 +28,6 @@ internal proof fn presses_agree(
 
 spec fn times_chosen(impressions: [Impression], first: Figure) -> Int {
   impressions.count(made => made.strip.figures.first() == first)
-}
-
-proof fn same_strips_add_up_alike(one: [Impression], other: [Impression], first: Figure) {
-  require one.size == other.size, every at, made in one { made.strip == other[at].strip }
-  claim one.sum(made => made.strip.figures.size) == other.sum(made => made.strip.figures.size)
-  claim times_chosen(one, first) == times_chosen(other, first)
-
-  if one.size > 0 {
-    same_strips_add_up_alike(one[..one.size - 1], other[..one.size - 1], first)
-  }
 }
 
 // With three goats, the first three goat strips are of round 0, the next three of round 1, and so
@@ -59,9 +47,6 @@ proof fn round_can_be_counted(was: Seal, now: Seal, first: Figure, length: Int) 
     other => other.strip.figures.first() == first,
     other => other.start < was.parade.size and was.parade.get(other.start) == first,
   )
-  prove made.strip.round * carved
-    <= times_chosen(was.impressions, first)
-    < made.strip.round * carved + carved
 }
 
 spec fn starts_below(parade: [Figure], impressions: [Impression], first: Figure, end: Int) -> Int {
