@@ -43,11 +43,24 @@ pub Collection is Json
 pub fn Collection.new() -> Collection { Collection {} }
 
 pub fn Collection.find(self, label: Label) -> Game? {
+  claim (result is none) == every entry in @entries { entry.label != label }
+  claim if result is some(found) {
+    any entry in @entries { entry.label == label and identical(entry.played, found) }
+  }
+
   @entries.last_where(entry => entry.label == label)?.played
 }
 
 // The game that the page shows for a label.
-pub fn Collection.game_of(self, label: Label) -> Game { @find(label) else label.new_game() }
+pub fn Collection.game_of(self, label: Label) -> Game {
+  claim if @find(label) is some(saved) {
+    identical(result, saved)
+  } else {
+    identical(result, label.new_game())
+  }
+
+  @find(label) else label.new_game()
+}
 
 pub fn Collection.best(self, exhibit: Exhibit) -> Int { @best_stars.get(exhibit) else 0 }
 
