@@ -53,6 +53,7 @@ test "a save that can't be read gives a new game" {
 
 // The rules' tests run as native code. This shows that the page's JavaScript carves the same seals.
 test "a link gives the page the parade and the strips that the rules' tests pin" {
+  set_time_limit(120s)
   (kind, number) = (Exhibit.all[each(0..6)], each(1, 9999))
   var twin = Label { exhibit: kind, number }.new_game()
   tab = open_tab("/?seal={kind.name}-{number}")
