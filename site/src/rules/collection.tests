@@ -26,3 +26,15 @@ test "the next carving skips those that were played, and wraps after the last" {
   collection.play(Label { exhibit: :lapis }, :give_up)
   expect collection.unplayed_after(Label { exhibit: :lapis, number: 9999 }).code() == "lapis-2"
 }
+
+test "a game is as it was left after eight more of its seal, whether unfinished or given up" {
+  var collection = Collection()
+  first = Label { exhibit: :limestone }
+  collection.play(first, each(Move.press(:king, 3), Move.give_up))
+  left = collection.game_of(first)
+  for number in 2..=9 {
+    collection.play(Label { exhibit: :limestone, number }, :give_up)
+  }
+
+  expect collection.game_of(first) == left
+}
