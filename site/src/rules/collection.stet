@@ -80,19 +80,10 @@ pub fn Collection.unplayed_after(self, take label: Label) -> Label {
   }
 }
 
-// Every game but `label`'s is as it was. The one exception is that if its exhibit had eight others,
-// the least recently played of those is forgotten.
+// Every game but `label`'s is as it was.
 spec fn keeps_the_others(was: Collection, now: Collection, label: Label) -> Bool {
-  rivals = was.entries
-    .filter(entry => entry.label != label)
-    .map(entry => entry.label)
-    .filter(other => other.exhibit == label.exhibit)
   every other: Label {
-    if rivals.size >= 8 and other == rivals[0] {
-      now.find(other) is none
-    } else {
-      other == label or identical(now.find(other), was.find(other))
-    }
+    other == label or identical(now.find(other), was.find(other))
   }
 }
 
@@ -106,6 +97,13 @@ pub fn Collection.play(edit self, label: Label, move: Move) {
 
   claim @latest() == label
   claim keeps_the_others(old self, self, label)
+
+  // No move reopens a game that's over, whichever game it names.
+  claim every other: Label {
+    if (old self).find(other) is some(ended) and ended.is_over() {
+      @find(other) is some(kept) and identical(kept, ended)
+    }
+  }
 
   // Stars that have been earned are never taken away.
   claim every exhibit: Exhibit { @best(exhibit) >= (old self).best(exhibit) }
