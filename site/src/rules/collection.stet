@@ -7,9 +7,6 @@ import ./stars
 
 const last_number = 9999
 
-// Older games are forgotten, so that saving stays quick.
-const kept_per_exhibit = 8
-
 pub type Number = Int where 1 <= it <= last_number
 
 // Names one carving. In an address, it's written as in "lapis-3".
@@ -72,12 +69,14 @@ pub fn Collection.latest_of(self, exhibit: Exhibit) -> Label {
   @entries.last_where(entry => entry.label.exhibit == exhibit)?.label else Label { exhibit }
 }
 
-// The next carving of the same exhibit that has no saved game.
+// The next carving of the same exhibit that has no saved game, or `label` if they all have one.
 pub fn Collection.unplayed_after(self, take label: Label) -> Label {
-  loop {
+  for _ in 0..last_number {
     label.number = label.number % last_number + 1
-    if @find(label) is none { return label }
+    if @find(label) is none { break }
   }
+
+  label
 }
 
 // Every game but `label`'s is as it was.
@@ -130,12 +129,6 @@ fn Collection.keep(edit self, label: Label, take played: Game) {
 
   proof dropping_a_label(@entries, label)
   @entries.retain(entry => entry.label != label)
-  rivals = @entries.map(entry => entry.label).filter(other => other.exhibit == label.exhibit)
-  if rivals.size >= kept_per_exhibit {
-    proof dropping_a_label(@entries, rivals[0])
-    @entries.retain(entry => entry.label != rivals[0])
-  }
-
   @entries.push(Entry { label, played })
 }
 

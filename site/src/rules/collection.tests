@@ -10,14 +10,14 @@ test "a damaged code names no seal" {
     is none
 }
 
-test "each exhibit keeps its eight most recently played games" {
+test "each game is kept once, in the order that they were last played" {
   var collection = Collection()
   collection.play(Label { exhibit: :lapis }, :press(:king, 2))
   for number in [1, 2, 3, 4, 5, 6, 7, 8, 1, 9] {
     collection.play(Label { exhibit: :limestone, number }, :press(:king, 2))
   }
 
-  expect collection.entries.map(entry => Int(entry.label.number)) == [1, 3, 4, 5, 6, 7, 8, 1, 9]
+  expect collection.entries.map(entry => Int(entry.label.number)) == [1, 2, 3, 4, 5, 6, 7, 8, 1, 9]
   expect collection.find(Label { exhibit: :limestone })?.seal.clay_used() == 4
 }
 
