@@ -44,6 +44,17 @@ test "a friend who follows the link gets the same carving, and all of the clay" 
   expect drawn(friend, "#ring") == drawn(tab, "#ring")
 }
 
+test "a friend's link to the same seal doesn't cut a player off from their own game" {
+  tab = open_tab("/")
+  make_strip(tab, "king", 3)
+  tab.visit("/?seal=limestone-50")
+  make_strip(tab, "king", 2)
+  tab.visit("/")
+  expect tab.texts(css("#clay")) == ["12 of 14 left"]
+  tab.click("Resume no. 1")
+  expect tab.texts(css("#clay")) == ["11 of 14 left"] and drawn(tab, "#ring") == "gd....k"
+}
+
 test "the largest seals fit a phone, a tablet and a laptop" {
   set_time_limit(120s)
   tab = open_tab("/?seal={each("chalcedony", "lapis")}-1")
