@@ -33,7 +33,7 @@ pub fn open_exhibit(chosen: Exhibit) {
 
 pub fn open_new_carving() { open(@progress.unplayed_after(@label)) }
 
-fn open(next: Label) {
+pub fn open(next: Label) {
   router.push("?seal={next.code()}")
   Window.scroll_into_view("masthead")
 }

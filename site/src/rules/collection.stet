@@ -69,6 +69,13 @@ pub fn Collection.latest_of(self, exhibit: Exhibit) -> Label {
   @entries.last_where(entry => entry.label.exhibit == exhibit)?.label else Label { exhibit }
 }
 
+// The exhibit's carvings whose games have been begun, and aren't over.
+pub fn Collection.unfinished(self, exhibit: Exhibit) -> List<Label> {
+  @entries
+    .filter(entry => entry.label.exhibit == exhibit and not entry.played.is_over())
+    .map(entry => entry.label)
+}
+
 // The next carving of the same exhibit that has no saved game, or `label` if they all have one.
 pub fn Collection.unplayed_after(self, take label: Label) -> Label {
   for _ in 0..last_number {

@@ -4,6 +4,7 @@ import ../session
 import ./goals { Goals }
 import ./materials { FlatStrip }
 import ./procession { Procession }
+import ./unfinished { Unfinished }
 
 pub view Finale() {
   parade = session.current.revealed() else return
@@ -22,6 +23,7 @@ pub view Finale() {
       <div id="whole-parade"><FlatStrip figures={parade}/></div>
       <Goals/>
       <WhereNext/>
+      <Unfinished/>
     </div>
   </main>
 }

@@ -1,6 +1,7 @@
 // The museum's label for the seal that's open.
 import ../rules/exhibits { Exhibit }
 import ../session
+import ./unfinished { Unfinished }
 
 pub view Placard() {
   exhibit = session.exhibit
@@ -11,6 +12,7 @@ pub view Placard() {
     </p>
     <h2>{exhibit.title}</h2>
     <p class="aside">{story(exhibit)}</p>
+    <Unfinished/>
   </section>
 }
 

@@ -1,0 +1,1 @@
+.unfinished { display: flex; flex-wrap: wrap; gap: 0.4rem; margin-top: 0.3rem; }
