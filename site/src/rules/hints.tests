@@ -48,3 +48,12 @@ test "one hint for each strip sorts out any muddle" (exhibit: Exhibit, seed: u16
     })
   })
 }
+
+test "a hint doesn't spoil a ring that would win" {
+  // The first strip came from one drummer, but reads just as well over the other.
+  var solved = Game(Exhibit.limestone.carve(1))
+  for move in [Move.press(:drummer, 2), :press(:king, 3), :lay(0, each(2, 5))] { solved.play(move) }
+  for place, figure in spelled("kgdgcdg") { solved.play(:pencil(place, figure)) }
+  for move in [Move.take_hint, :roll_out] { solved.play(move) }
+  expect solved.outcome == :won(spelled("kgdgcdg"))
+}
