@@ -116,6 +116,13 @@ pub fn Game.play(edit self, move: Move) {
     }
   }
 
+  // A hint never spoils a ring that would win.
+  claim if move == :take_hint
+      and old @answer() is some(answer)
+      and ring.is_recut(answer, @seal.parade) {
+    @spells(answer)
+  }
+
   // Only a hint counts as one, and only rolling out a full ring that doesn't win is a wrong try.
   claim if not old @is_over() { @was_hinted == (old @was_hinted or move == :take_hint) }
   claim if move == :roll_out and old @answer() is not none and @outcome == :playing {

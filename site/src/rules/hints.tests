@@ -57,3 +57,30 @@ test "a hint doesn't spoil a ring that would win" {
   for move in [Move.take_hint, :roll_out] { solved.play(move) }
   expect solved.outcome == :won(spelled("kgdgcdg"))
 }
+
+test "hints put no wrong figure on a wheel that had none" (exhibit: Exhibit, seed: u16) {
+  var rng = random.new(seed), sound = Game(exhibit.carve(seed))
+  size = sound.size()
+  rotations = ring.places(size).map(turn => ring.run(sound.seal.parade, turn, size))
+  intended = rotations[rng.below(size)]
+  for index in 0..rng.between(1, 4) {
+    sound.play(:press(intended[rng.below(size)], rng.between(2, exhibit.longest)))
+    run = sound.seal.strips()[index].figures
+    starts = ring.places(size).filter(start => ring.run(intended, start, run.size) == run)
+    sound.play(
+      if rng.chance(0.7) { :lay(index, starts[rng.below(starts.size)]) } else { :lift(index) }
+    )
+  }
+
+  for place, figure in intended {
+    if seed % 2 == 0 or rng.chance(0.4) { sound.play(:pencil(place, figure)) }
+  }
+
+  for _ in 0..4 {
+    sound.play(:take_hint)
+    readings = sound.readings()
+    expect rotations.any(right => {
+      ring.places(size).all(at => readings[at] == :blank or readings[at].figure() == right[at])
+    })
+  }
+}
