@@ -159,7 +159,11 @@ fn Game.press(edit self, first: Figure, length: Int) {
   if @seal.impressions.size == 1 { @starts[0] = (-length / 2).floor_mod(@size()) }
 }
 
-pub fn Game.hint(self) -> Hint? { hints.next_hint(@seal.impressions, @starts, @size()) }
+pub fn Game.hint(self) -> Hint? {
+  // A strip can read rightly away from where it was pressed, and moving it would open a gap.
+  if @answer() is some(answer) and ring.is_rotation(answer, @seal.parade) { return none }
+  hints.next_hint(@seal.parade, @seal.impressions, @starts, @pencil)
+}
 
 // Hearing that no strip is out of place is help too, so it counts.
 fn Game.take_hint(edit self) {

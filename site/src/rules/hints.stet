@@ -1,15 +1,41 @@
 // Finds a strip that's out of place. Unlike the curator's advice, this looks at the seal.
+import ./figures { Figure }
 import ./ring
 import ./seal { Impression }
 
 pub data Hint { index: Int, start: Int }
 
 // `starts` says where each laid strip is, by its index. Any rotation is right, so the hint goes by
-// the one that most strips already agree with.
-pub fn next_hint(impressions: [Impression], starts: Map<Int, Int>, size: Size) -> Hint? {
-  options = ring.places(size).map(turn => corrections(impressions, starts, size, turn))
-  fewest = try options.min_by(needed => needed.size)
-  fewest.first()
+// one that the whole wheel agrees with, if there is one, and then by how few strips have to move.
+pub fn next_hint(
+  parade: [Figure],
+  impressions: [Impression],
+  starts: Map<Int, Int>,
+  pencil: Map<Int, Figure>,
+) -> Hint? {
+  size = parade.size
+  best = try ring.places(size).min_by(turn => {
+    slips = count_slips(ring.run(parade, size - turn, size), impressions, starts, pencil)
+    (slips > 0, corrections(impressions, starts, size, turn).size, slips)
+  })
+
+  corrections(impressions, starts, size, best).first()
+}
+
+// How many strips and pencil marks disagree with this ring.
+fn count_slips(
+  right: [Figure],
+  impressions: [Impression],
+  starts: Map<Int, Int>,
+  pencil: Map<Int, Figure>,
+) -> Int {
+  var slips = pencil.count((place, figure) => right.get(place) != figure)
+  for index, made in impressions {
+    start = starts.get(index) else continue
+    if made.strip.figures != ring.run(right, start, made.strip.figures.size) { slips += 1 }
+  }
+
+  slips
 }
 
 // The moves that would put every strip right, if the parade were turned by `turn` places. Strips

@@ -15,11 +15,13 @@ fn laid_at(starts: [Int]) -> Map<Int, Int> {
 
 test "the odd strip out is moved, even if it's the first" {
   impressions = [made(0, "kg"), made(2, "dg"), made(4, "cd")]
-  expect next_hint(impressions, laid_at([0, 5, 0]), 7) == Hint { index: 0, start: 3 }
+  expect next_hint(spelled("kgdgcdg"), impressions, laid_at([0, 5, 0]), Map())
+    == Hint { index: 0, start: 3 }
 }
 
 test "twins in each other's places need no hint" {
-  expect next_hint([made(0, "kg"), made(2, "dg"), made(5, "dg")], laid_at([0, 5, 2]), 7) is none
+  impressions = [made(0, "kg"), made(2, "dg"), made(5, "dg")]
+  expect next_hint(spelled("kgdgcdg"), impressions, laid_at([0, 5, 2]), Map()) is none
 }
 
 test "a hint doesn't lay two strips of one round at the same place" {
@@ -39,8 +41,12 @@ test "one hint for each strip sorts out any muddle" (exhibit: Exhibit, seed: u16
 
   for _ in 0..6 { muddle.play(:take_hint) }
 
-  expect muddle.hint() is none and muddle.laid().size == muddle.seal.impressions.size
-  expect wheel.false_twins(muddle.laid()) is none
+  expect muddle.hint() is none
+  if not ring.is_rotation(muddle.placed(), muddle.seal.parade) {
+    expect muddle.laid().size == muddle.seal.impressions.size
+    expect wheel.false_twins(muddle.laid()) is none
+  }
+
   expect ring.places(muddle.size()).any(turn => {
     muddle.laid().all(piece => {
       piece.strip.figures
@@ -83,4 +89,22 @@ test "hints put no wrong figure on a wheel that had none" (exhibit: Exhibit, see
       ring.places(size).all(at => readings[at] == :blank or readings[at].figure() == right[at])
     })
   }
+}
+
+// Once the strips agree with the pencil marks, the hints may change to that rotation, but only
+// once.
+test "hints come to an end, whatever has been penciled in" (exhibit: Exhibit, seed: u16) {
+  var rng = random.new(seed), muddle = Game(exhibit.carve(seed))
+  size = muddle.size()
+  for index in 0..4 {
+    muddle.play(:press(exhibit.cast()[rng.below(size)], rng.between(2, 3)))
+    if rng.chance(0.7) { muddle.play(:lay(index, rng.below(size))) }
+    if rng.chance(0.5) {
+      muddle.play(:pencil(rng.below(size), exhibit.cast()[rng.below(size)]))
+    }
+  }
+
+  for _ in 0..8 { muddle.play(:take_hint) }
+
+  expect muddle.hint() is none and not muddle.readings().has(:clash)
 }
