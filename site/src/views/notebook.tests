@@ -1,5 +1,5 @@
-import test_tabs { css, open_tab }
-import ../player { drawn, make_strip, pencil_and_roll_out }
+import test_tabs { css, open_tab, wait }
+import ../player { drawn, make_strip, pencil_and_roll_out, pencil_in }
 
 with test_tabs
 
@@ -49,6 +49,21 @@ test "a hint lays a strip where it belongs, or else suggests a press" {
   expect tab.texts(css(".missed")) == ["First try, with no hint (missed)"]
   tab.click("Hint")
   expect tab.is_visible("The curator would start the next strip from a goat.")
+}
+
+test "a hint doesn't say to roll out the ring that has just been refused" {
+  tab = open_tab("/")
+  for _ in 0..7 { make_strip(tab, "king", 2) }
+  for _ in 0..6 { tab.click("Hint") }
+  for at, figure in ["goat", "goat", "crane", "drummer", "drummer"] {
+    pencil_in(tab, at + 2, figure)
+  }
+
+  tab.click("Roll out the parade")
+  wait(1m)
+  tab.click("Hint")
+  expect not tab.screen().lower_ascii().contains("roll it out")
+  expect tab.is_visible("Your strips are all in place, but a pencil mark is wrong.")
 }
 
 test "giving up asks first, and then shows the parade with no stars" {
