@@ -1,5 +1,9 @@
-import test_tabs { css, open_tab, wait }
+import json
+import test_tabs { css, open_blank_tab, open_tab, wait }
 import ../player { drawn, make_strip, pencil_and_roll_out, pencil_in }
+import ../rules/collection { Collection, Label }
+import ../rules/ring
+import ../rules/spelling { spelled }
 
 with test_tabs
 
@@ -64,6 +68,33 @@ test "a hint doesn't say to roll out the ring that has just been refused" {
   tab.click("Hint")
   expect not tab.screen().lower_ascii().contains("roll it out")
   expect tab.is_visible("Your strips are all in place, but a pencil mark is wrong.")
+}
+
+test "a hint says to roll out a ring just when it would win, whatever the clay and the count" {
+  set_time_limit(120s)
+
+  // These leave many parades and clay, one parade and clay, and many parades and no clay.
+  (firsts, length) = each(("k", 2), ("kcgg", 3), ("kkkkkkk", 2))
+  penciled = each("", "kgd", "kgdgcdg", "kggdcdg")
+  (label, right) = (Label { exhibit: :limestone }, spelled("kgdgcdg"))
+  var saved = Collection()
+  for index, first in spelled(firsts) {
+    saved.play(label, :press(first, length))
+    run = saved.game_of(label).seal.strips()[index].figures
+    start = ring.places(7).find_where(place => ring.run(right, place, length) == run)
+    saved.play(label, :lay(index, start else panic("it's a run of the parade")))
+  }
+
+  for place, figure in spelled(penciled) { saved.play(label, :pencil(place, figure)) }
+
+  tab = open_blank_tab()
+  tab.store(:local, "parade-on-the-seal", json.encode(saved))
+  tab.visit("/")
+  shown = drawn(tab, "#ring")
+  tab.click("Hint")
+  said = tab.texts(css(".toast")).join("").lower_ascii()
+  expect said.contains("roll it out") == (shown == "kgdgcdg")
+  expect said.contains("is wrong") == (shown != "kgdgcdg" and not shown.has('.'))
 }
 
 test "giving up asks first, and then shows the parade with no stars" {
