@@ -159,16 +159,24 @@ fn Game.press(edit self, first: Figure, length: Int) {
   if @seal.impressions.size == 1 { @starts[0] = (-length / 2).floor_mod(@size()) }
 }
 
-pub fn Game.hint(self) -> Hint? {
-  // A strip can read rightly away from where it was pressed, and moving it would open a gap.
-  if @answer() is some(answer) and ring.is_rotation(answer, @seal.parade) { return none }
-  hints.next_hint(@seal.parade, @seal.impressions, @starts, @pencil)
+pub fn Game.hint(self) -> Hint {
+  claim (result == :ring_wins) == (@answer() is some(full) and ring.is_recut(full, @seal.parade))
+
+  // This comes first, since a strip can read rightly away from where it was pressed, and moving it
+  // would open a gap.
+  answer = @answer()
+  if answer is some(full) and ring.is_rotation(full, @seal.parade) { return :ring_wins }
+  if hints.next_slide(@seal.parade, @seal.impressions, @starts, @pencil) is some(slide) {
+    return :slide(slide)
+  }
+
+  if answer is none { :has_gaps } else { :wrong_pencil }
 }
 
 // Hearing that no strip is out of place is help too, so it counts.
 fn Game.take_hint(edit self) {
   @was_hinted = true
-  if @hint() is some(hint) { @starts[hint.index] = hint.start }
+  if @hint() is :slide(slide) { @starts[slide.index] = slide.start }
 }
 
 fn Game.roll_out(edit self) {

@@ -3,16 +3,19 @@ import ./figures { Figure }
 import ./ring
 import ./seal { Impression }
 
-pub data Hint { index: Int, start: Int }
+pub data Slide { index: Int, start: Int }
+
+// The last two mean that every strip is in place.
+pub type Hint = ring_wins | slide(Slide) | wrong_pencil | has_gaps
 
 // `starts` says where each laid strip is, by its index. Any rotation is right, so the hint goes by
 // one that the whole wheel agrees with, if there is one, and then by how few strips have to move.
-pub fn next_hint(
+pub fn next_slide(
   parade: [Figure],
   impressions: [Impression],
   starts: Map<Int, Int>,
   pencil: Map<Int, Figure>,
-) -> Hint? {
+) -> Slide? {
   size = parade.size
   best = try ring.places(size).min_by(turn => {
     slips = count_slips(ring.run(parade, size - turn, size), impressions, starts, pencil)
@@ -46,7 +49,7 @@ fn corrections(
   starts: Map<Int, Int>,
   size: Size,
   turn: Int,
-) -> List<Hint> {
+) -> List<Slide> {
   var homes = impressions.map(made => (made.strip, (made.start + turn) % size))
   var strays = List<Int>()
   for index, made in impressions {
@@ -57,6 +60,6 @@ fn corrections(
   strays.map(index => {
     at = homes.find_where(((strip, _)) => strip == impressions[index].strip)
       else panic("each strip brought a home")
-    Hint { index, start: homes.remove(at).1 }
+    Slide { index, start: homes.remove(at).1 }
   })
 }

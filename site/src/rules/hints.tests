@@ -15,13 +15,13 @@ fn laid_at(starts: [Int]) -> Map<Int, Int> {
 
 test "the odd strip out is moved, even if it's the first" {
   impressions = [made(0, "kg"), made(2, "dg"), made(4, "cd")]
-  expect next_hint(spelled("kgdgcdg"), impressions, laid_at([0, 5, 0]), Map())
-    == Hint { index: 0, start: 3 }
+  expect next_slide(spelled("kgdgcdg"), impressions, laid_at([0, 5, 0]), Map())
+    == Slide { index: 0, start: 3 }
 }
 
 test "twins in each other's places need no hint" {
   impressions = [made(0, "kg"), made(2, "dg"), made(5, "dg")]
-  expect next_hint(spelled("kgdgcdg"), impressions, laid_at([0, 5, 2]), Map()) is none
+  expect next_slide(spelled("kgdgcdg"), impressions, laid_at([0, 5, 2]), Map()) is none
 }
 
 test "a hint doesn't lay two strips of one round at the same place" {
@@ -41,7 +41,7 @@ test "one hint for each strip sorts out any muddle" (exhibit: Exhibit, seed: u16
 
   for _ in 0..6 { muddle.play(:take_hint) }
 
-  expect muddle.hint() is none
+  expect muddle.hint() is not :slide(_)
   if not ring.is_rotation(muddle.placed(), muddle.seal.parade) {
     expect muddle.laid().size == muddle.seal.impressions.size
     expect wheel.false_twins(muddle.laid()) is none
@@ -106,5 +106,5 @@ test "hints come to an end, whatever has been penciled in" (exhibit: Exhibit, se
 
   for _ in 0..8 { muddle.play(:take_hint) }
 
-  expect muddle.hint() is none and not muddle.readings().has(:clash)
+  expect muddle.hint() is not :slide(_) and not muddle.readings().has(:clash)
 }

@@ -59,20 +59,23 @@ view Tally(figure: Figure, carved: Int) {
 }
 
 fn ask_for_hint(fitting: Possibilities) {
-  misplaced = session.current.hint()
+  hint = session.current.hint()
   session.play(:take_hint)
-  if misplaced is some(hint) {
-    hand.select(hint.index)
-    Window.scroll_into_view("wheel")
-    toasts.show("The curator slides strip {words.letter(hint.index)} into place.")
-  } else {
-    toasts.show(suggestion(fitting))
+  match hint {
+    :ring_wins => toasts.show("The curator nods. Roll it out.")
+    :slide(slide) => {
+      hand.select(slide.index)
+      Window.scroll_into_view("wheel")
+      toasts.show("The curator slides strip {words.letter(slide.index)} into place.")
+    }
+    :wrong_pencil => toasts.show("Your strips are all in place, but a pencil mark is wrong.")
+    :has_gaps => toasts.show(suggestion(fitting))
   }
 }
 
 fn suggestion(fitting: Possibilities) -> Text {
   if fitting == :exactly(1) or session.current.seal.clay_left() < shortest {
-    return "Your strips are all in place. Pencil in any gaps, and roll it out."
+    return "Your strips are all in place. Pencil in the gaps."
   }
 
   first = curator.next_start(session.exhibit.cast(), session.strips) else panic("there's a cast")
