@@ -159,6 +159,13 @@ test "short strips on the largest seal can stop the search, which then gives no 
   expect count_by_jigsaw(Exhibit.lapis.cast(), strips, 20) == :many
 }
 
+test "fifteen parades aren't called many, though they're slow to count" {
+  var pressed = Exhibit.carnelian.carve(1743)
+  for first in spelled("cldlcdlkgkcl") { pressed.press(first, 2) }
+  expect count_by_jigsaw(pressed.cast(), pressed.strips(), 20) == :exactly(15)
+  expect possibilities(pressed.cast(), pressed.strips(), 20) != :many
+}
+
 test "the search finishes on real seals, even if the clay goes on the shortest strips" {
   set_time_limit(120s)
   exhibit = Exhibit.all[each(0..6)]
