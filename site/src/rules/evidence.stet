@@ -40,8 +40,14 @@ pub spec fn is_among(parade: [Figure], counted: [List<Figure>]) -> Bool {
   any other in counted { ring.is_recut(other, parade) }
 }
 
-// Counts the parades that fit, if there are at most `limit`. Rotations count as one parade.
-pub fn possibilities(cast: [Figure], strips: [Strip], limit: Int) -> Possibilities {
+// Counts the parades that fit, if there are at most `limit`. Rotations count as one parade. The
+// search stops after `patience` partial rings.
+pub fn possibilities(
+  cast: [Figure],
+  strips: [Strip],
+  limit: Int,
+  patience: Int = max_drafts,
+) -> Possibilities {
   // No parade is missed: each that fits is a rotation of one that was counted.
   claim if result is :exactly(count) {
     any counted: List<List<Figure>> {
@@ -51,7 +57,7 @@ pub fn possibilities(cast: [Figure], strips: [Strip], limit: Int) -> Possibiliti
     }
   }
 
-  search = searched(cast, strips, limit)
+  search = searched(cast, strips, limit, patience)
   if search.has_stopped() { :many } else { :exactly(search.found.size) }
 }
 
@@ -88,12 +94,12 @@ pub proof fn a_count_of_one_is_enough(pressed: Seal, cast: [Figure], limit: Int)
   }
 }
 
-fn searched(cast: [Figure], strips: [Strip], limit: Int) -> Search {
+fn searched(cast: [Figure], strips: [Strip], limit: Int, patience: Int) -> Search {
   claim result.has_stopped() or every parade: List<Figure> {
     if fits(parade, cast, strips) { is_among(parade, result.found) }
   }
 
-  var search = Search { cast: proof_only(cast), needs: needs_of(strips), limit }
+  var search = Search { cast: proof_only(cast), needs: needs_of(strips), limit, patience }
   var draft = Draft { places: List<Figure?>.filled(cast.size, none), unplaced: cast.list() }
 
   spec top = strips.max_by(strip => strip.figures.size)?.figures else []
@@ -232,12 +238,13 @@ type Search {
   cast: ProofOnly<List<Figure>>,
   needs: List<Need>,
   limit: Int,
+  patience: Int,
   visited: Set<List<Figure?>> = Set(),
   found: List<List<Figure>> = [],
 }
   claim every need in @needs { need.times > 0 }
 
-fn Search.has_stopped(self) -> Bool { @found.size > @limit or @visited.size > max_drafts }
+fn Search.has_stopped(self) -> Bool { @found.size > @limit or @visited.size > @patience }
 
 fn Search.explore(edit self, draft: Draft) {
   proved require draft.has_cast(@cast)

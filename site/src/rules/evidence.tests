@@ -154,7 +154,7 @@ test "the jigsaw agrees that the curator's strips leave one parade, within par" 
 
 test "short strips on the largest seal can stop the search, which then gives no count" {
   strips = "kd kg gd dd gk gg gg gg gg kd gg gg kk".words().list().map(letters => strip(letters))
-  expect searched(Exhibit.lapis.cast(), strips, 20).visited.size == max_drafts + 1
+  expect searched(Exhibit.lapis.cast(), strips, 20, max_drafts).visited.size == max_drafts + 1
   expect possibilities(Exhibit.lapis.cast(), strips, 20) == :many
   expect count_by_jigsaw(Exhibit.lapis.cast(), strips, 20) == :many
 }
@@ -166,6 +166,24 @@ test "fifteen parades aren't called many, though they're slow to count" {
   expect possibilities(pressed.cast(), pressed.strips(), 20) != :many
 }
 
+test "wherever the search is stopped, it says nothing that the jigsaw doesn't" {
+  set_time_limit(5m)
+  exhibit = Exhibit.all[each(0..6)]
+  for number in 1..=10 {
+    var rng = random.new(number), pressed = exhibit.carve(number)
+    while pressed.clay_left() >= exhibit.longest {
+      pressed.press(pressed.parade[rng.below(pressed.parade.size)], rng.between(3, exhibit.longest))
+      for limit in [20, 1] {
+        truth = count_by_jigsaw(exhibit.cast(), pressed.strips(), limit)
+        for patience in [0, 1, 3, 10, 30, 100] {
+          count = possibilities(exhibit.cast(), pressed.strips(), limit, patience: patience)
+          if count is :many | :exactly(_) { expect count == truth }
+        }
+      }
+    }
+  }
+}
+
 test "the search finishes on real seals, even if the clay goes on the shortest strips" {
   set_time_limit(120s)
   exhibit = Exhibit.all[each(0..6)]
@@ -174,7 +192,7 @@ test "the search finishes on real seals, even if the clay goes on the shortest s
     longest = min(2 + number % 4, exhibit.longest)
     while pressed.clay_left() >= longest {
       pressed.press(pressed.parade[rng.below(pressed.parade.size)], rng.between(2, longest))
-      expect searched(pressed.cast(), pressed.strips(), 20).visited.size <= max_drafts
+      expect searched(pressed.cast(), pressed.strips(), 20, max_drafts).visited.size <= max_drafts
     }
   }
 }

@@ -99,6 +99,7 @@ spec fn Search.carries_on(self, earlier: Search) -> Bool {
   @cast == earlier.cast
     and @needs == earlier.needs
     and @limit == earlier.limit
+    and @patience == earlier.patience
     and @found.size >= earlier.found.size
     and @visited.size >= earlier.visited.size
     and (every parade in earlier.found { @found.has(parade) })
