@@ -5,8 +5,8 @@ import ./seal { Impression, Seal, Strip }
 
 part proofs/evidence
 
-// `many` also covers a search that was stopped because it was taking too long.
-pub type Possibilities = exactly(Int) | many
+// `uncounted` means that the search was stopped because it was taking too long.
+pub type Possibilities = exactly(Int) | many | uncounted
 
 // The most partial rings that one search looks at, so that the page never freezes.
 const max_drafts = 4000
@@ -58,7 +58,8 @@ pub fn possibilities(
   }
 
   search = searched(cast, strips, limit, patience)
-  if search.has_stopped() { :many } else { :exactly(search.found.size) }
+  if search.found.size > limit { return :many }
+  if search.has_stopped() { :uncounted } else { :exactly(search.found.size) }
 }
 
 // Any parade that fits this seal's cast and strips would win.

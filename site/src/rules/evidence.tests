@@ -155,7 +155,7 @@ test "the jigsaw agrees that the curator's strips leave one parade, within par" 
 test "short strips on the largest seal can stop the search, which then gives no count" {
   strips = "kd kg gd dd gk gg gg gg gg kd gg gg kk".words().list().map(letters => strip(letters))
   expect searched(Exhibit.lapis.cast(), strips, 20, max_drafts).visited.size == max_drafts + 1
-  expect possibilities(Exhibit.lapis.cast(), strips, 20) == :many
+  expect possibilities(Exhibit.lapis.cast(), strips, 20) == :uncounted
   expect count_by_jigsaw(Exhibit.lapis.cast(), strips, 20) == :many
 }
 

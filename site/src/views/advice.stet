@@ -43,7 +43,7 @@ fn next_step(current: Game) -> Text {
   to_fill = "{gaps.with_noun("place", "places")} to fill."
 
   if gaps == 0 and not is_determined(current) {
-    "The ring is full, but more than one parade fits your strips. Rolling it out is a gamble."
+    "The ring is full, but your strips may fit more than one parade. Rolling it out is a gamble."
   } else if gaps == 0 {
     "The ring is full. Roll it out when you're sure."
   } else if current.seal.strips().is_empty() {

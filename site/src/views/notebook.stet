@@ -38,6 +38,7 @@ pub view Notebook() {
 view Evidence(fitting: Possibilities) {
   (count, meaning) = match fitting {
     :many => ("Many", "You need more to go on.")
+    :uncounted => ("?", "These strips are too tangled to count.")
     :exactly(1) => ("1", "You have all that you need.")
     :exactly(several) => ("{several}", "Only one is on the seal.")
   }

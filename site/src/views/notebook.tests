@@ -1,11 +1,18 @@
 import json
-import test_tabs { css, open_blank_tab, open_tab, wait }
+import test_tabs { BrowserTab, css, open_blank_tab, open_tab, wait }
 import ../player { drawn, make_strip, pencil_and_roll_out, pencil_in }
 import ../rules/collection { Collection, Label }
 import ../rules/ring
 import ../rules/spelling { spelled }
 
 with test_tabs
+
+fn open_with(saved: Collection) -> BrowserTab {
+  tab = open_blank_tab()
+  tab.store(:local, "parade-on-the-seal", json.encode(saved))
+  tab.visit("/")
+  tab
+}
 
 test "the notebook counts the parades that fit, and the figures on the ring" {
   tab = open_tab("/")
@@ -23,6 +30,15 @@ test "the notebook counts the parades that fit, and the figures on the ring" {
   expect tab.texts(css("#fitting")) == ["1"]
   expect tab.texts(css("#tally li"))
     == ["King: 1 of 1", "Drummer: 1 of 2", "Goat: 1 of 3", "Crane: 0 of 1"]
+}
+
+test "the notebook says so when it can't finish counting" {
+  var saved = Collection()
+  for first in spelled("cldlcdlkgkcl") {
+    saved.play(Label { exhibit: :carnelian, number: 1743 }, :press(first, 2))
+  }
+
+  expect open_with(saved).texts(css("#fitting")) == ["?"]
 }
 
 test "a first try that uses exactly par earns three stars" {
@@ -87,9 +103,7 @@ test "a hint says to roll out a ring just when it would win, whatever the clay a
 
   for place, figure in spelled(penciled) { saved.play(label, :pencil(place, figure)) }
 
-  tab = open_blank_tab()
-  tab.store(:local, "parade-on-the-seal", json.encode(saved))
-  tab.visit("/")
+  tab = open_with(saved)
   shown = drawn(tab, "#ring")
   tab.click("Hint")
   said = tab.texts(css(".toast")).join("").lower_ascii()
