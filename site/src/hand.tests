@@ -75,6 +75,18 @@ test "Escape puts a strip back where it was" {
   expect drawn(tab, "#ring") == "gd....k"
 }
 
+test "Escape leaves a strip in the tray, even if it's let go right over its place there" {
+  tab = with_two_strips()
+  tab.point_at(css(".loose"), 20.0, 20.0)
+  tab.pointer_down()
+  tab.point_at(css(".loose"), 60.0, 30.0)
+  wait(100ms)
+  tab.press("escape")
+  wait(500ms)
+  tab.pointer_up()
+  expect drawn(tab, "#ring") == "gd....k"
+}
+
 test "a finger slides a strip, unless the touch is interrupted" {
   is_interrupted = each(false, true)
   tab = with_two_strips()
