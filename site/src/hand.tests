@@ -87,6 +87,25 @@ test "Escape leaves a strip in the tray, even if it's let go right over its plac
   expect drawn(tab, "#ring") == "gd....k"
 }
 
+test "a canceled drag saves nothing, wherever it began and ends, and the next click works" {
+  set_time_limit(120s)
+  spots = [("#tray", 150.0, 20.0), (".loose", 20.0, 20.0), ("#wheel", 0.0, -315.0)]
+  (from, to) = (spots[each(1..3)], spots[each(0..3)])
+  tab = with_two_strips()
+  saved = tab.stored(:local, "parade-on-the-seal")
+  tab.point_at(css(from.0), from.1, from.2)
+  tab.pointer_down()
+  move_to(tab, 3)
+  expect drawn(tab, "#ring") != "gd....k"
+  tab.press("escape")
+  tab.point_at(css(to.0), to.1, to.2)
+  wait(500ms)
+  tab.pointer_up()
+  expect tab.stored(:local, "parade-on-the-seal") == saved and drawn(tab, "#ring") == "gd....k"
+  tab.click(css(".loose"))
+  expect drawn(tab, "#ring") == "gdcdg.k"
+}
+
 test "a finger slides a strip, unless the touch is interrupted" {
   is_interrupted = each(false, true)
   tab = with_two_strips()
