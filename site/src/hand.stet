@@ -28,6 +28,9 @@ pub live pointer = @drag.pointer
 // The bearing of the press, since the pointer has moved by the time that it counts as a drag.
 var pressed_bearing = 0.0
 
+// Whether the latest press became a drag.
+var was_dragged = false
+
 // The game as it would be after a drop. Nothing is played until then, so a drag can be canceled.
 pub live preview = with_drop(session.current, @carried)
 
@@ -47,7 +50,12 @@ fn is_laid(index: Int) -> Bool { session.current.start_of(index) is not none }
 
 pub fn select(index: Int) { @picked = index }
 
-pub fn lay(index: Int) {
+// A drag that ends where it began is also sent as a click. A click from a key has a count of 0.
+pub fn click_loose(index: Int, event: PointerEvent) {
+  if event.click_count == 0 or not @was_dragged { lay(index) }
+}
+
+fn lay(index: Int) {
   strip = session.strips.get(index) else return
   start = wheel.roomiest_start(session.current.laid(), strip, session.current.size())
   session.play(:lay(index, start))
@@ -71,10 +79,12 @@ fn focus(index: Int) {
 
 pub fn press(index: Int, event: PointerEvent) {
   if not @drag.begin(index, event.handle, on_handle: true) { return }
+  @was_dragged = false
   if locate(event.client_x, event.client_y) is some(spot) { @pressed_bearing = spot.bearing }
 }
 
 fn pick_up(index: Int) {
+  @was_dragged = true
   strip = session.strips.get(index) else return
   start = session.current.start_of(index)
   middle = F64(strip.figures.size - 1) / 2.0

@@ -64,6 +64,19 @@ test "a strip that's dragged off the wheel goes back to the tray" {
   expect drawn(tab, "#ring") == "......." and tab.count(css(".loose")) == 2
 }
 
+test "a strip that's dragged out of the tray and back stays there, and Enter then lays it" {
+  tab = with_two_strips()
+  tab.hover(css(".loose"))
+  tab.pointer_down()
+  move_to(tab, 4)
+  tab.point_at(css(".loose"), 20.0, 20.0)
+  wait(100ms)
+  tab.pointer_up()
+  expect drawn(tab, "#ring") == "gd....k"
+  tab.press("enter")
+  expect drawn(tab, "#ring") == "gdcdg.k"
+}
+
 test "Escape puts a strip back where it was" {
   tab = with_two_strips()
   move_to(tab, 0)

@@ -22,7 +22,7 @@ pub view Tray() {
           class="plain loose"
           aria-label={words.describe(index, strip)}
           class.away={hand.carried?.index == index}
-          on.click={hand.lay(index)}
+          on.click={hand.click_loose(index, event)}
           on.pointerdown={hand.press(index, event)}
         >
           <span class="tag">{words.letter(index)}</span>
