@@ -92,5 +92,16 @@ def open_page():
 
 
 with open_page() as tab:
-    if not tab.focus_shows("document.querySelector('.figure-tile[aria-pressed=true]')"):
-        sys.exit("The focus doesn't show on the chosen figure.")
+    # The first strip goes on the wheel, and the second in the tray.
+    for made in [".strip", ".loose"]:
+        tab.run("document.querySelector('.order .primary').click()")
+        tab.wait_for(made)
+        tab.wait_for(".order .primary:not(.waiting)")
+
+    selector = "button:enabled:not([tabindex='-1']), [tabindex='0']"
+    controls = f"[...document.querySelectorAll({selector!r})]"
+    names = tab.run(f"{controls}.map(control => control.ariaLabel ?? control.textContent)")
+    assert len(names) >= 19, names
+    hidden = [name for at, name in enumerate(names) if not tab.focus_shows(f"{controls}[{at}]")]
+    if hidden:
+        sys.exit(f"The focus doesn't show on: {'; '.join(hidden)}")
