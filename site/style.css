@@ -11,6 +11,7 @@
   --shell: #f7eedb;
   --gold: #f0be55;
   --alarm: #ff8570;
+  --focus-blue: #8fd3ff;
   --night: #17120f;
   --panel: #241c17;
   --rule: #45362b;
@@ -70,3 +71,4 @@ p { margin: 0; }
 .figure-tile svg { height: 2.9rem; }
 .figure-tile:hover:enabled { background: var(--clay); }
 .figure-tile[aria-pressed="true"]:enabled { background: var(--shell); box-shadow: 0 0 0 2px var(--panel), 0 0 0 4px var(--gold); }
+.figure-tile:focus-visible { outline-color: var(--focus-blue); }

@@ -6,7 +6,7 @@
 .clash .inlay { fill: #a62b1c; }
 .penciled .inlay { fill: #b9b2a4; stroke: var(--shell); stroke-dasharray: 8 7; }
 .place[role="button"]:hover .inlay { stroke: var(--gold); }
-.place:focus-visible .inlay { stroke: #8fd3ff; stroke-width: 6; }
+.place:focus-visible .inlay { stroke: var(--focus-blue); stroke-width: 6; }
 
 .cross { stroke: var(--shell); stroke-width: 7; stroke-linecap: round; }
 .unknown { fill: #9b846c; font: 42px var(--font-heading); text-anchor: middle; }

@@ -19,7 +19,7 @@
 .clay { stroke: var(--clay); stroke-width: 15; stroke-linejoin: round; }
 .rims { fill: none; stroke: var(--clay-edge); stroke-width: 1.5; opacity: 0.5; }
 .selected .edge { stroke: #fff6dc; stroke-width: 26; }
-.strip:focus-visible .edge { stroke: #8fd3ff; }
+.strip:focus-visible .edge { stroke: var(--focus-blue); }
 .mismatch { fill: #f29a85; stroke: #a62b1c; stroke-width: 3; stroke-dasharray: 9 6; }
 .letter { fill: #6b3c19; font: 700 20px var(--font-sans); text-anchor: middle; }
 
