@@ -87,6 +87,13 @@ test "the guide opens, and closes again" {
   expect not tab.is_visible("How to read a seal")
 }
 
+test "the guide names the keys on a laptop that's zoomed to 200%" {
+  tab = open_tab("/")
+  tab.resize(640, 400)
+  tab.click("How to play")
+  expect tab.has_text(css("dialog"), "lifts it")
+}
+
 test "the largest seal can be played to the end on the curator's advice" {
   tab = open_tab("/?seal=lapis-1")
   tab.set_frame_rate(10)
