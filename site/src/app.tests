@@ -94,6 +94,17 @@ test "the guide names the keys on a laptop that's zoomed to 200%" {
   expect tab.has_text(css("dialog"), "lifts it")
 }
 
+test "a narrow window loses none of the game's words, or the guide's" {
+  set_time_limit(120s)
+  tab = open_tab("/")
+  tab.click("How to play")
+  wide = tab.texts(css("main, dialog"))
+  for width in [320, 640, 1000] {
+    tab.resize(width, 800)
+    expect tab.texts(css("main, dialog")) == wide
+  }
+}
+
 test "the largest seal can be played to the end on the curator's advice" {
   tab = open_tab("/?seal=lapis-1")
   tab.set_frame_rate(10)
