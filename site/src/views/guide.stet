@@ -29,7 +29,7 @@ pub view Guide(on.close) {
       "So with three goats, your first three goat strips begin at three different goats, "
       "however alike they look."
     </p>
-    <p class="aside wide-only">
+    <p class="aside">
       <KeyCaps keys="enter"/>
       " lays a strip, "
       <KeyCaps keys="left"/>
