@@ -21,7 +21,7 @@ pub fn parse_label(code: Str) -> Label? {
 }
 
 pub fn Label.new_game(self) -> Game {
-  claim identical(result.seal, @exhibit.carve(@number))
+  claim identical(result, Game(@exhibit.carve(@number)))
 
   Game(@exhibit.carve(@number))
 }

@@ -30,6 +30,7 @@ pub Game is Json
 pub fn Game.new(take carving: Seal) -> Game {
   claim identical(result.seal, carving) and result.outcome == :playing
   claim result.wrong_answers.is_empty() and not result.was_hinted
+  claim result.starts.size == 0 and result.pencil.size == 0
 
   Game { seal: carving }
 }
@@ -116,6 +117,16 @@ pub fn Game.play(edit self, move: Move) {
     }
   }
 
+  // A hint moves just the strip that it names.
+  claim if not old @is_over() and move == :take_hint {
+    every index: Int {
+      match old @hint() {
+        :slide(slide) if slide.index == index => @starts.get(index) == slide.start
+        else => @starts.get(index) == (old @starts).get(index)
+      }
+    }
+  }
+
   // A hint never spoils a ring that would win.
   claim if move == :take_hint
       and old @answer() is some(answer)
@@ -130,6 +141,9 @@ pub fn Game.play(edit self, move: Move) {
   } else {
     @wrong_answers == old @wrong_answers
   }
+
+  // No wrong try is forgotten.
+  claim every tried in old @wrong_answers { @wrong_answers.has(tried) }
 
   if @is_over() { return }
   match move {

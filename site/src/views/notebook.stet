@@ -60,6 +60,9 @@ view Tally(figure: Figure, carved: Int) {
 }
 
 fn ask_for_hint(fitting: Possibilities) {
+  // No hint is free.
+  claim session.play(move: :take_hint) called
+
   hint = session.current.hint()
   session.play(:take_hint)
   match hint {
