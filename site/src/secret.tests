@@ -18,9 +18,8 @@ fn open_with(parade: Str, tie_breaks: [Int]) -> BrowserTab {
   tab
 }
 
-// `style` is left out, since reading it needs Chromium.
 const attributes: List<Text> = [
-  "id", "class", "title", "disabled", "tabindex", "role", "aria-label", "aria-pressed",
+  "id", "class", "style", "title", "disabled", "tabindex", "role", "aria-label", "aria-pressed",
   "aria-valuenow", "aria-valuetext", "data-figure", "data-tip", "transform", "d", "x", "y",
 ]
 
@@ -53,7 +52,7 @@ fn fill_gaps(tab: BrowserTab, letters: Str) {
 }
 
 test "two parades that give the same strips look the same until the game ends" {
-  set_time_limit(5m)
+  set_time_limit(10m)
 
   // These differ at every place, and no strip starts from the same place on both.
   one = open_with("kgdgcdg", [0, 1, 2, 3, 4, 5, 6])
