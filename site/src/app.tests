@@ -108,7 +108,7 @@ test "a narrow window loses none of the game's words, or the guide's" {
 test "the largest seal can be played to the end on the curator's advice" {
   tab = open_tab("/?seal=lapis-1")
   tab.set_frame_rate(10)
-  for _ in 0..5 {
+  for _ in 0..4 {
     tab.click("Hint")
     advised = ["king", "drummer", "goat"].first_where(
       name => tab.screen().contains("next strip from a {name}.")
@@ -118,6 +118,10 @@ test "the largest seal can be played to the end on the curator's advice" {
     wait(10s)
   }
 
+  // The hints have made the ring right already, but it takes a fifth strip to rule out the rest.
+  tab.click("Hint")
+  expect tab.is_visible("The curator nods. Roll it out.")
+  make_strip(tab, "king", 6)
   expect tab.texts(css("#fitting")) == ["1"]
   for place, figure in spelled(turned_to_match(drawn(tab, "#ring"), "kdkgdggkdgdgdggkdg")) {
     if tab.count(css(".blank:nth-of-type({place + 1})")) > 0 {
