@@ -16,8 +16,13 @@ pub fn pencil_in(tab: BrowserTab, place: Int, figure: Str) {
   tab.click("Pencil in a {figure}")
 }
 
+// Pencils figures into one place after another.
+pub fn pencil_from(tab: BrowserTab, place: Int, letters: Str) {
+  for step, figure in spelled(letters) { pencil_in(tab, place + step, figure.name) }
+}
+
 pub fn pencil_and_roll_out(tab: BrowserTab, letters: Str) {
-  for place, figure in spelled(letters) { pencil_in(tab, place + 1, figure.name) }
+  pencil_from(tab, 1, letters)
   tab.click("Roll out the parade")
 }
 

@@ -95,6 +95,31 @@ pub proof fn a_count_of_one_is_enough(pressed: Seal, cast: [Figure], limit: Int)
   }
 }
 
+// Whether these strips could have been pressed from this parade.
+pub fn allows(parade: [Figure], strips: [Strip]) -> Bool {
+  require parade.size > 0
+  claim result == fits(parade, parade, strips)
+
+  needs_of(strips).all(need => occurrences(parade, need.run) >= need.times)
+}
+
+// The index of the earliest strip that, with those before it, doesn't fit this parade.
+pub fn first_misfit(parade: [Figure], strips: [Strip]) -> Int? {
+  require parade.size > 0
+  claim (result is none) == fits(parade, parade, strips)
+  claim if result is some(index) {
+    0 <= index < strips.size
+      and not fits(parade, parade, strips[..index + 1])
+      and every earlier in 0..index { fits(parade, parade, strips[..earlier + 1]) }
+  }
+
+  ring.places(strips.size).find_where(index => not allows(parade, strips[..index + 1]))
+}
+
+fn occurrences(parade: [Figure], run: [Figure]) -> Int {
+  ring.places(parade.size).count(start => ring.run(parade, start, run.size) == run)
+}
+
 fn searched(cast: [Figure], strips: [Strip], limit: Int, patience: Int) -> Search {
   claim result.has_stopped() or every parade: List<Figure> {
     if fits(parade, cast, strips) { is_among(parade, result.found) }

@@ -72,6 +72,35 @@ test "the search agrees with trying every order" (seed: u16, presses: u8) {
   expect count_by_jigsaw(pressed.cast(), pressed.strips(), 60) == :exactly(fitting.size)
 }
 
+test "a misfit is the earliest strip that has no place left" {
+  // Only one of this parade's drummers is followed by a goat.
+  parade = spelled("kgdcdgg")
+  expect first_misfit(parade, []) is none
+  expect first_misfit(parade, [strip("ggk"), strip("dg"), strip("dg", round: 1)]) is none
+  expect first_misfit(parade, [strip("kgd"), strip("dg"), strip("dg"), strip("cg")]) == 2
+  expect first_misfit(parade, [strip("dg"), strip("dgg")]) == 1
+}
+
+test "a short strip leaves a long one the only place that it fits" {
+  expect allows(spelled("kgdgcgdd"), [strip("gd"), strip("gdg")])
+}
+
+test "a misfit agrees with trying every start, for every order" (seed: u16, presses: u8) {
+  set_time_limit(120s)
+  var rng = random.new(seed), parade = spelled(small_casts[each(0..small_casts.size)])
+  rng.shuffle(edit parade)
+  var pressed = Seal(parade, List.filled_by(parade.size, _ => rng.below(100)), 100, 4)
+  for _ in 0..presses % 9 {
+    pressed.press(parade[rng.below(parade.size)], rng.between(2, 4))
+  }
+
+  strips = pressed.strips()
+  for order in orders(parade) {
+    expect first_misfit(order, strips)
+      == ring.places(strips.size).find_where(at => not could_make(order, strips[..at + 1], []))
+  }
+}
+
 // A large cast has too many orders to try. So the second model lays each strip at every start, as a
 // patient player might, and tries every order of just the figures that are left over.
 type Jigsaw { cast: List<Figure>, limit: Int, solutions: Set<List<Int>> = Set() }

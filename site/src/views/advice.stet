@@ -35,6 +35,12 @@ fn problem(current: Game) -> Text? {
     return "That isn't the parade on the seal. Try another order."
   }
 
+  // No figure is in surplus, so a full ring has the right cast.
+  if current.answer() is some(full)
+      and evidence.first_misfit(full, current.seal.strips()) is some(index) {
+    return "The ring is full, but strip {letter(index)} rules it out."
+  }
+
   none
 }
 

@@ -1,6 +1,6 @@
 import math { tau }
 import test_tabs { BrowserTab, css, open_tab, wait }
-import ../player { drawn, make_strip, pencil_in }
+import ../player { drawn, make_strip, pencil_from, pencil_in }
 
 with test_tabs
 
@@ -72,7 +72,21 @@ test "a full ring is called a gamble until the strips leave one parade" {
   pencil_in(tab, 6, "goat")
   expect tab.has_text(css("#advice"), "Rolling it out is a gamble.")
   make_strip(tab, "goat", 3)
+  expect tab.texts(css("#advice.problem")) == ["The ring is full, but strip C rules it out."]
+  tab.click("Slide clockwise")
+  pencil_in(tab, 3, "goat")
   expect tab.texts(css("#advice")) == ["The ring is full. Roll it out when you're sure."]
+}
+
+test "a full ring that a strip in the tray rules out gets a warning, and can still be rolled out" {
+  tab = open_tab("/")
+  for first in ["king", "goat", "crane"] { make_strip(tab, first, 3) }
+  pencil_from(tab, 3, "cggd")
+  expect tab.texts(css("#advice.problem")) == ["The ring is full, but strip B rules it out."]
+  tab.click("Roll out the parade")
+  expect tab.texts(css("#advice")) == ["That isn't the parade on the seal. Try another order."]
+  pencil_from(tab, 3, "gggg")
+  expect tab.texts(css("#advice")) == ["The ring has 5 goats, but the seal has only 3."]
 }
 
 // Measures the place that each figure is over on the screen, and its band, counted from the ring.
