@@ -1,5 +1,6 @@
 // Where the player chooses an impression, and pays for it.
 import ../motion
+import ../rules/evidence
 import ../rules/figures { Figure, how_many, kinds }
 import ../rules/seal { shortest }
 import ../session
@@ -136,7 +137,7 @@ view StartPicker(edit chosen: Figure, is_enabled: Bool) {
           )
         }
       } else {
-        "The rest is up to your reasoning."
+        <LastWord/>
       }
     </p>
   </div>
@@ -155,6 +156,17 @@ fn forecast(figure: Figure, carved: Int, times_chosen: Int) -> Text {
     "The seal will pick the last unused {figure.name}."
   } else {
     "The seal will pick one of the {unused} unused {figure.plural}."
+  }
+}
+
+// What's left to do when there's too little clay to press.
+view LastWord() {
+  live fitting = evidence.possibilities(session.exhibit.cast(), session.strips, 1)
+
+  match @fitting {
+    :exactly(_) => "The rest is up to your reasoning."
+    :many => "More than one parade fits, so you'll have to guess."
+    :uncounted => "You may have to guess."
   }
 }
 

@@ -12,6 +12,7 @@ import ./carvings { Portrait }
 import ./goals { Goals }
 
 const most_counted = 20
+const must_guess = "You'll have to guess."
 
 pub view Notebook() {
   live cast = session.exhibit.cast()
@@ -36,11 +37,13 @@ pub view Notebook() {
 }
 
 view Evidence(fitting: Possibilities) {
+  can_press = session.current.seal.clay_left() >= shortest
   (count, meaning) = match fitting {
-    :many => ("Many", "You need more to go on.")
+    :many => ("Many", if can_press { "You need more to go on." } else { must_guess })
     :uncounted => ("?", "These strips are too tangled to count.")
     :exactly(1) => ("1", "You have all that you need.")
-    :exactly(several) => ("{several}", "Only one is on the seal.")
+    :exactly(several) =>
+      ("{several}", if can_press { "Only one is on the seal." } else { must_guess })
   }
 
   <p class="evidence" class.settled={fitting == :exactly(1)}>

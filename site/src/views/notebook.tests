@@ -41,6 +41,39 @@ test "the notebook says so when it can't finish counting" {
   expect open_with(saved).texts(css("#fitting")) == ["?"]
 }
 
+test "with no clay left and twelve parades that fit, the page says to guess" {
+  tab = open_tab("/")
+  for _ in 0..4 { make_strip(tab, "king", 3) }
+  expect tab.texts(css(".evidence .aside")) == ["Only one is on the seal."]
+  expect not tab.screen().contains("guess")
+  make_strip(tab, "king", 2)
+  expect tab.texts(css("#clay")) == ["0 of 14 left"] and tab.texts(css("#fitting")) == ["12"]
+  expect tab.texts(css("#forecast, .evidence .aside"))
+    == ["More than one parade fits, so you'll have to guess.", "You'll have to guess."]
+}
+
+test "with too little clay, the page says to guess unless the strips leave one parade" {
+  guess: List<Text> = [
+    "More than one parade fits, so you'll have to guess.",
+    "You'll have to guess.",
+  ]
+  reason: List<Text> = ["The rest is up to your reasoning.", "You have all that you need."]
+  (firsts, lengths, count, said) = each(
+    ("kkkkkkk", [2, 2, 2, 2, 2, 2, 2].list(), "Many", guess),
+    ("kkkkk", [3, 3, 3, 2, 2].list(), "12", guess),
+    ("kcggg", [3, 3, 3, 3, 2].list(), "1", reason),
+  )
+
+  var saved = Collection()
+  for at, first in spelled(firsts) {
+    saved.play(Label { exhibit: :limestone }, :press(first, lengths[at]))
+  }
+
+  tab = open_with(saved)
+  expect tab.texts(css("#fitting")) == [count]
+  expect tab.texts(css("#forecast, .evidence .aside")) == said
+}
+
 test "a first try that uses exactly par earns three stars" {
   tab = open_tab("/")
   for _ in 0..3 { make_strip(tab, "goat", 3) }
