@@ -9,14 +9,31 @@
 }
 .exhibit { margin: 0; padding: 0; }
 
-.workroom { display: grid; grid-template-columns: 22rem minmax(0, 1fr) 15.5rem; gap: 1rem; align-items: start; }
-.supplies { display: grid; grid-template-columns: minmax(0, 1fr); gap: 0.75rem; }
+/* The bench has the top of its column, so that a laptop shows the newest strip under it. */
+.workroom {
+  display: grid;
+  grid-template:
+    "supplies table label" auto
+    "supplies table notes" 1fr
+    / 22rem minmax(0, 1fr) 15.5rem;
+  gap: 0.75rem 1rem;
+  align-items: start;
+}
+.label { grid-area: label; }
+.supplies { grid-area: supplies; display: grid; grid-template-columns: minmax(0, 1fr); gap: 0.75rem; }
+.table { grid-area: table; }
+.notes { grid-area: notes; }
 
 @media (max-width: 70rem) {
-  .workroom { grid-template-columns: 20rem minmax(0, 1fr); }
-  .supplies { grid-row: span 2; }
+  .workroom {
+    grid-template:
+      "label table" auto
+      "supplies table" 1fr
+      "supplies notes" auto
+      / 20rem minmax(0, 1fr);
+  }
 }
 
 @media (max-width: 48rem) {
-  .workroom { grid-template-columns: minmax(0, 1fr); }
+  .workroom { grid-template: "label" "supplies" "table" "notes" / minmax(0, 1fr); }
 }

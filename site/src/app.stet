@@ -45,8 +45,9 @@ view Page() {
 
 view Workroom() {
   <main class="workroom">
-    <div class="supplies"><Placard/><Bench/><Tray/></div>
-    <Worktable/>
-    <Notebook/>
+    <div class="label"><Placard/></div>
+    <div class="supplies"><Bench/><Tray/></div>
+    <div class="table"><Worktable/></div>
+    <div class="notes"><Notebook/></div>
   </main>
 }

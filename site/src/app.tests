@@ -1,5 +1,5 @@
 import test_tabs { css, open_tab, role, wait }
-import ./player { drawn, make_strip, pencil_and_roll_out, pencil_in }
+import ./player { drawn, is_in_view, make_strip, pencil_and_roll_out, pencil_in }
 import ./rules/ring { places }
 import ./rules/spelling { spelled }
 
@@ -62,6 +62,29 @@ test "the largest seals fit a phone, a tablet and a laptop" {
   for width in [320, 390, 800, 1280] {
     tab.resize(width, 800)
     expect not tab.overflows_horizontally(css("html"))
+  }
+}
+
+test "a laptop shows each new strip with the Press button and the wheel" {
+  set_time_limit(120s)
+  (width, height) = each((1366, 650), (1280, 800))
+
+  // Each unfinished game adds a button to the placard.
+  tab = open_tab("/")
+  tab.set_frame_rate(10)
+  tab.resize(width, height)
+  for number in 1..=4 {
+    tab.visit("/?seal=lapis-{number}")
+    tab.click("Press for 6 clay")
+  }
+
+  tab.visit("/?seal=lapis-5")
+  for index, first in ["king", "king", "king", "king", "goat", "drummer"] {
+    make_strip(tab, first, 6)
+    newest = if index == 0 { "#strip-0" } else { "#loose-{index}" }
+    for part in [newest, ".order .primary", "#wheel"] {
+      expect is_in_view(tab, css(part), width, height)
+    }
   }
 }
 

@@ -26,6 +26,14 @@ pub fn pencil_and_roll_out(tab: BrowserTab, letters: Str) {
   tab.click("Roll out the parade")
 }
 
+// Whether all of an element is in a window of this size, which hasn't been scrolled.
+pub fn is_in_view(tab: BrowserTab, target: Str, width: Int, height: Int) -> Bool {
+  box = tab.bounding_box(target)
+  tab.bounding_box(css("#masthead")).y > 0.0
+    and 0.0 <= box.x <= F64(width) - box.width
+    and 0.0 <= box.y <= F64(height) - box.height
+}
+
 // The figures that are drawn in the `<g>` children of an element, by their first letters. A child
 // that has no figure gives a dot.
 pub fn drawn(tab: BrowserTab, parent: Str) -> Text {

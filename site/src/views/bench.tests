@@ -53,7 +53,7 @@ test "the seal uses each goat before it goes back to one, as the bench says" {
     make_strip(tab, "goat", 2)
   }
 
-  expect [1, 2, 3].map(n => drawn(tab, ".loose:nth-child({n}) .flat")) == ["gk", "gc", "gd"]
+  expect [3, 2, 1].map(n => drawn(tab, ".loose:nth-child({n}) .flat")) == ["gk", "gc", "gd"]
 }
 
 test "one unit of clay is too little for a strip" {
@@ -71,7 +71,7 @@ test "each figure's button and each length's make the press that they name" {
   }
 
   expect drawn(tab, "#strip-0") == "kc"
-  expect [1, 2, 3, 4, 5].map(n => drawn(tab, ".loose:nth-child({n}) .flat"))
+  expect [5, 4, 3, 2, 1].map(n => drawn(tab, ".loose:nth-child({n}) .flat"))
     == ["dcb", "glcg", "cgdkb", "bd", "lcg"]
   expect tab.texts(css("#clay")) == ["13 of 32 left"]
 }

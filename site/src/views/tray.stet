@@ -1,4 +1,4 @@
-// The strips that aren't on the wheel.
+// The strips that aren't on the wheel. The newest comes first, so it lands right under the bench.
 import ../hand
 import ../rules/ring
 import ../session
@@ -15,7 +15,7 @@ pub view Tray() {
       <p class="aside">"Strips that aren't on the wheel wait here."</p>
     }
     <div class="strips">
-      for index in @loose {
+      for index in @loose.reversed() {
         strip = session.strips.get(index) else continue
         <button
           id="loose-{index}"
