@@ -24,3 +24,10 @@ pub fn how_many(figures: [Figure], wanted: Figure) -> Int {
 
 // Each figure that's in the list, once.
 pub fn kinds(figures: [Figure]) -> List<Figure> { Figure.all.filter(kind => figures.has(kind)) }
+
+// The two lists have the same figures, in any order.
+pub fn is_same_cast(one: [Figure], other: [Figure]) -> Bool {
+  claim result == is_permutation(one, other)
+
+  one.size == other.size and Figure.all.all(kind => how_many(one, kind) == how_many(other, kind))
+}

@@ -1,12 +1,14 @@
 // One attempt at one seal, from the first impression to the verdict.
 import json { Json }
-import ./figures { Figure }
+import ./figures { Figure, is_same_cast }
 import ./hints { Hint }
 import ./ring
 import ./seal { Seal, is_fair_press }
+import ./sketches { Admission, Sketches, most_sketches }
 import ./wheel { Laid, Reading }
 
 part secrecy
+part sketching
 
 // A win keeps the parade as the player turned it, so that it rolls out in their order.
 pub type Outcome = playing | won(List<Figure>) | given_up
@@ -21,16 +23,21 @@ pub type Game {
   pub readonly wrong_answers: List<List<Figure>> = [],
   pub readonly was_hinted: Bool = false,
   pub readonly outcome: Outcome = :playing,
+  pub readonly sketches: Sketches = Map(),
 }
   // No game is ever won with a wrong parade.
   claim if @outcome is :won(answer) { ring.is_rotation(answer, @seal.parade) }
+  // There are at most four sketches, and each has the seal's exact cast.
+  claim every number, sketch in @sketches {
+    1 <= number <= most_sketches and is_same_cast(sketch, @seal.parade)
+  }
 
 pub Game is Json
 
 pub fn Game.new(take carving: Seal) -> Game {
   claim identical(result.seal, carving) and result.outcome == :playing
   claim result.wrong_answers.is_empty() and not result.was_hinted
-  claim result.starts.size == 0 and result.pencil.size == 0
+  claim result.starts.size == 0 and result.pencil.size == 0 and result.sketches.size == 0
 
   Game { seal: carving }
 }
@@ -61,6 +68,8 @@ pub type Move =
   | lift(index: Int)
   | pencil(place: Int, figure: Figure)
   | erase(place: Int)
+  | sketch
+  | rub_out(number: Int)
   | take_hint
   | roll_out
   | give_up
@@ -145,6 +154,17 @@ pub fn Game.play(edit self, move: Move) {
   // No wrong try is forgotten.
   claim every tried in old @wrong_answers { @wrong_answers.has(tried) }
 
+  // A sketch stays as it was made until it's rubbed out.
+  claim if not old @is_over() {
+    every number: Int {
+      match move {
+        :sketch if old @admission() == :numbered(number) => @sketches.get(number) == old @answer()
+        :rub_out(rubbed) if rubbed == number => not @sketches.has(number)
+        else => @sketches.get(number) == (old @sketches).get(number)
+      }
+    }
+  }
+
   if @is_over() { return }
   match move {
     :press(first, length) => @press(first, length)
@@ -154,6 +174,8 @@ pub fn Game.play(edit self, move: Move) {
     :lift(index) => _ = @starts.swap_remove(index)
     :pencil(place, figure) => if 0 <= place < @size() { @pencil[place] = figure }
     :erase(place) => _ = @pencil.swap_remove(place)
+    :sketch => @sketch()
+    :rub_out(number) => _ = @sketches.swap_remove(number)
     :take_hint => @take_hint()
     :roll_out => @roll_out()
     :give_up => @outcome = :given_up

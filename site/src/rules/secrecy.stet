@@ -16,6 +16,7 @@ pub spec fn look_alike(one: Game, other: Game) -> Bool {
     and identical(one.pencil, other.pencil)
     and one.wrong_answers == other.wrong_answers
     and one.was_hinted == other.was_hinted
+    and identical(one.sketches, other.sketches)
 }
 
 pub proof fn views_learn_nothing(one: Game, other: Game, index: Int, guess: [Figure]) {
@@ -38,9 +39,16 @@ pub proof fn views_learn_nothing(one: Game, other: Game, index: Int, guess: [Fig
   prove every at, piece in one.laid() { piece == other.laid()[at] }
 }
 
+pub proof fn sketches_tell_nothing(one: Game, other: Game) {
+  require look_alike(one, other)
+  claim one.admission() == other.admission()
+
+  views_learn_nothing(one, other, 0, [])
+}
+
 pub proof fn the_wheel_tells_nothing(one: Game, other: Game, move: Move) {
   require look_alike(one, other)
-  require move is :lay(_, _) | :lift(_) | :pencil(_, _) | :erase(_)
+  require move is :lay(_, _) | :lift(_) | :pencil(_, _) | :erase(_) | :sketch | :rub_out(_)
   claim if one.after(move) returns one_next and other.after(move) returns other_next {
     look_alike(one_next, other_next)
   }
