@@ -15,7 +15,7 @@
   grid-template:
     "supplies table label" auto
     "supplies table notes" 1fr
-    / 22rem minmax(0, 1fr) 15.5rem;
+    / 22rem minmax(0, 1fr) minmax(15.5rem, min-content);
   gap: 0.75rem 1rem;
   align-items: start;
 }

@@ -26,6 +26,13 @@ pub fn pencil_and_roll_out(tab: BrowserTab, letters: Str) {
   tab.click("Roll out the parade")
 }
 
+// Sketches a ring on the first seal, which is written from the king. Strip A has to be the king's,
+// with three figures, and lie where it landed.
+pub fn sketch(tab: BrowserTab, letters: Str) {
+  pencil_from(tab, 3, letters[3..])
+  tab.click("Sketch this ring")
+}
+
 // Whether all of an element is in a window of this size, which hasn't been scrolled.
 pub fn is_in_view(tab: BrowserTab, target: Str, width: Int, height: Int) -> Bool {
   box = tab.bounding_box(target)

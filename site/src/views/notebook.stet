@@ -10,6 +10,7 @@ import ../session
 import ../words
 import ./carvings { Portrait }
 import ./goals { Goals }
+import ./sketchbook { Sketchbook }
 
 const most_counted = 20
 const must_guess = "You'll have to guess."
@@ -21,6 +22,7 @@ pub view Notebook() {
   <aside class="panel" aria-label="Notebook">
     <h3 class="caption">"Parades that fit your strips"</h3>
     <Evidence fitting={@fitting}/>
+    <Sketchbook/>
     <h3 class="caption">"On the ring"</h3>
     <ul id="tally">
       for kind in kinds(@cast) { <Tally figure={kind} carved={how_many(@cast, kind)}/> }

@@ -1,0 +1,92 @@
+import test_tabs { BrowserTab, css, open_blank_tab, open_tab }
+import ../player { drawn, make_strip, pencil_from, sketch }
+
+with test_tabs
+
+fn with_strips(presses: [(Str, Int)]) -> BrowserTab {
+  tab = open_tab("/")
+  tab.set_frame_rate(10)
+  for (first, length) in presses { make_strip(tab, first, length) }
+  tab
+}
+
+// The figures that are drawn for each sketch, by their first letters. Place 1 comes first, so a
+// ring that's written from the king ends with him.
+fn rows(tab: BrowserTab) -> List<Text> {
+  [1, 2, 3, 4].map(number => {
+    var letters = ""
+    for column in 1..=tab.count(css("#sketch-{number} .cell")) {
+      name =
+        tab.attribute(css("#sketch-{number} .cell:nth-child({column}) .carving"), "data-figure")
+      letters.add((name else ".").first_bytes(1))
+    }
+
+    letters
+  })
+}
+
+test "a ring is sketched or refused with the reason, and costs no clay or stars" {
+  tab = with_strips([("king", 3)])
+  tab.click("Sketch this ring")
+  expect tab.is_visible("A ring with a gap or a clash can't be sketched.")
+  sketch(tab, "kgdgggg")
+  expect tab.is_visible("This ring doesn't have the seal's exact cast, so it can't be sketched.")
+  expect rows(tab) == ["", "", "", ""]
+
+  sketch(tab, "kgdgcdg")
+  tab.press_in(css("#strip-0"), "right")
+  pencil_from(tab, 4, "gcdg")
+  tab.click("Sketch this ring")
+  expect drawn(tab, "#ring") == "kgdgcdg" and rows(tab) == ["gdgcdgk", "", "", ""]
+  expect tab.is_visible("You already have this parade, as sketch 1.")
+  tab.press_in(css("#strip-0"), "left")
+
+  for letters in ["kgdcdgg", "kgdcgdg", "kgdcggd", "kgddcgg"] { sketch(tab, letters) }
+  expect tab.is_visible("The notebook holds only four sketches. Rub one out first.")
+  expect rows(tab) == ["gdgcdgk", "gdcdggk", "gdcgdgk", "gdcggdk"]
+  tab.click("Rub out sketch 2")
+  tab.click("Sketch this ring")
+  expect rows(tab) == ["gdgcdgk", "gddcggk", "gdcgdgk", "gdcggdk"]
+  expect tab.texts(css("#clay")) == ["11 of 14 left"] and tab.count(css(".missed")) == 0
+}
+
+test "the keys sketch a ring and rub it out, and a screen reader gets its figures" {
+  tab = with_strips([("king", 3)])
+  pencil_from(tab, 3, "gcdg")
+  tab.press_in("Sketch this ring", "enter")
+  expect tab.name_of(css("#sketch-1 .figures")) == "goat, drummer, goat, crane, drummer, goat, king"
+  tab.press_in("Rub out sketch 1", "enter")
+  expect rows(tab) == ["", "", "", ""] and tab.is_focused("Sketch this ring")
+}
+
+test "a double click rubs out one sketch" {
+  tab = with_strips([("king", 3)])
+  for letters in ["kgdgcdg", "kgdcdgg"] { sketch(tab, letters) }
+  tab.double_click("Rub out sketch 1")
+  expect rows(tab) == ["", "gdcdggk", "", ""]
+}
+
+test "two tabs sketch in one notebook" {
+  one = with_strips([("king", 3)])
+  other = open_tab("/")
+  pencil_from(one, 3, "gcdg")
+  for tab in [one, other] { tab.click("Sketch this ring") }
+  expect other.is_visible("You already have this parade, as sketch 1.")
+  sketch(other, "kgdcdgg")
+  expect rows(one) == ["gdgcdgk", "gdcdggk", "", ""] and rows(other) == rows(one)
+}
+
+test "a game that was saved before there were sketches opens with none" {
+  tab = open_blank_tab()
+  saved = `{"entries":[{"label":{"exhibit":"limestone","number":1},"played":{"seal":{"parade":`
+    + `["drummer","goat","king","goat","drummer","goat","crane"],"tie_breaks":[4,5,3,1,2,6,0],`
+    + `"lump":14,"longest":3,"impressions":[{"start":2,"strip":{"figures":["king","goat",`
+    + `"drummer"],"round":0}}]},"starts":[[0,6]],"pencil":[[2,"crane"]],"wrong_answers":[],`
+    + `"was_hinted":false,"outcome":"playing"}}],"best_stars":[["limestone",0]]}`
+  tab.store(:local, "parade-on-the-seal", saved)
+  tab.visit("/")
+  expect drawn(tab, "#ring") == "gdc...k" and rows(tab) == ["", "", "", ""]
+  sketch(tab, "kgdcdgg")
+  tab.reload()
+  expect rows(tab) == ["gdcdggk", "", "", ""]
+}
