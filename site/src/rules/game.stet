@@ -1,10 +1,11 @@
 // One attempt at one seal, from the first impression to the verdict.
 import json { Json }
+import ./evidence
 import ./figures { Figure, is_same_cast }
 import ./hints { Hint }
 import ./ring
 import ./seal { Seal, is_fair_press }
-import ./sketches { Admission, Sketches, most_sketches }
+import ./sketches { Admission, Sketches, Verdict, most_sketches }
 import ./wheel { Laid, Reading }
 
 part secrecy

@@ -39,11 +39,12 @@ pub proof fn views_learn_nothing(one: Game, other: Game, index: Int, guess: [Fig
   prove every at, piece in one.laid() { piece == other.laid()[at] }
 }
 
-pub proof fn sketches_tell_nothing(one: Game, other: Game) {
-  require look_alike(one, other)
+pub proof fn sketches_tell_nothing(one: Game, other: Game, sketch: [Figure]) {
+  require look_alike(one, other) and sketch.size > 0
+  claim one.verdict(sketch) == other.verdict(sketch)
   claim one.admission() == other.admission()
 
-  views_learn_nothing(one, other, 0, [])
+  views_learn_nothing(one, other, 0, sketch)
 }
 
 pub proof fn the_wheel_tells_nothing(one: Game, other: Game, move: Move) {

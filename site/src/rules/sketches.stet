@@ -10,6 +10,9 @@ pub type Sketches = Map<Int, List<Figure>>
 // The number that a ring would be sketched under, or why it's refused.
 pub type Admission = numbered(Int) | not_full | wrong_cast | same_as(Int) | no_room
 
+// A sketch stands, or is struck out by the strip at an index, or by a wrong try.
+pub type Verdict = stands | misfit(Int) | tried
+
 // `answer` is none if the ring has a gap or a clash.
 pub fn admission(kept: Sketches, answer: List<Figure>?, cast: [Figure]) -> Admission {
   claim (result is :numbered(_))

@@ -63,3 +63,13 @@ test "a game's sketches read back as they were saved, unless one has the wrong c
   expect json.try_decode<Game>(saved) == played
   expect json.try_decode<Game>(saved.replace(`"goat","king"]]]`, `"goat","goat"]]]`)) is none
 }
+
+test "a wrong try strikes out each of its rotations, but a strip is the first reason" {
+  var played = pressed([(:king, 3)])
+  sketch(edit played, "kgdgcgd")
+  played.play(:roll_out)
+  expect played.verdict(ring.run(spelled("kgdgcgd"), each(0..7), 7)) == :tried
+  expect played.verdict(spelled("kgdgcdg")) == :stands
+  played.play(:press(:crane, 2))
+  expect played.verdict(spelled("kgdgcgd")) == :misfit(1)
+}

@@ -1,15 +1,20 @@
 #sketchbook { margin-top: 0.35rem; padding-top: 0.6rem; border-top: 1px solid var(--rule); }
-.heading { display: flex; gap: 0.3rem; align-items: center; white-space: nowrap; }
+.heading { display: flex; gap: 0.3rem; align-items: center; }
+.heading button { white-space: nowrap; }
 .heading > :first-child { flex: 1; }
 
 ul { margin: 0; padding: 0; list-style: none; }
 li { display: grid; gap: 0.2rem; margin: 0.45rem 0 0; }
-.title { font-size: 0.85rem; color: var(--shell); }
+.verdict { font-size: 0.8rem; line-height: 1.2; color: var(--faint); }
+.title { font-weight: 600; color: var(--shell); white-space: nowrap; }
 
 /* A row runs into the notebook's margins, to give a long parade more room. */
-.figures { display: flex; margin-inline: -0.6rem; border-radius: 5px; background: #cfac86; }
+.figures { position: relative; display: flex; margin-inline: -0.6rem; border-radius: 5px; background: #cfac86; }
 .cell { flex: 1; min-width: 0; padding-block: 0.2rem; }
 .cell :global(svg) { max-height: 2.4rem; }
+
+.struck .figures { background: #9b8974; }
+.struck .figures::after { content: ""; position: absolute; inset: 55% 0 auto; border-top: 2px solid var(--night); }
 
 /* Where the notebook has a column of its own, a long parade widens it. */
 @media (width > 70rem) {

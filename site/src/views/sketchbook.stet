@@ -2,8 +2,9 @@
 import icons { Icon }
 import widgets/toasts
 import ../rules/figures { Figure, names }
-import ../rules/sketches { Admission, most_sketches }
+import ../rules/sketches { Admission, Verdict, most_sketches }
 import ../session
+import ../words
 import ./carvings { Portrait }
 
 pub view Sketchbook() {
@@ -15,16 +16,23 @@ pub view Sketchbook() {
     <ul aria-live="polite">
       for number in 1..=most_sketches {
         sketch = session.current.sketches.get(number) else continue
-        <Sketch number={number} figures={sketch}/>
+        <Sketch number={number} figures={sketch} verdict={session.current.verdict(sketch)}/>
       }
     </ul>
   </section>
 }
 
-view Sketch(number: Int, figures: [Figure]) {
-  <li id="sketch-{number}">
+view Sketch(number: Int, figures: [Figure], verdict: Verdict) {
+  <li id="sketch-{number}" class.struck={verdict != :stands}>
     <div class="heading">
-      <p class="title">"Sketch {number}"</p>
+      <p class="verdict" aria-atomic="true">
+        <span class="title">"Sketch {number}"</span>
+        match verdict {
+          :stands => <span class="sr-only">" stands"</span>
+          :misfit(index) => " struck out by strip {words.letter(index)}"
+          :tried => " struck out, as you've tried it"
+        }
+      </p>
       <button
         class="small ghost icon"
         aria-label="Rub out sketch {number}"

@@ -25,6 +25,8 @@ fn rows(tab: BrowserTab) -> List<Text> {
   })
 }
 
+fn verdicts(tab: BrowserTab) -> List<Text> { tab.texts(css("#sketchbook .verdict")) }
+
 test "a ring is sketched or refused with the reason, and costs no clay or stars" {
   tab = with_strips([("king", 3)])
   tab.click("Sketch this ring")
@@ -89,4 +91,31 @@ test "a game that was saved before there were sketches opens with none" {
   sketch(tab, "kgdcdgg")
   tab.reload()
   expect rows(tab) == ["gdcdggk", "", "", ""]
+}
+
+test "twin strips of one round strike out a sketch that has their run once" {
+  tab = with_strips([("king", 3), ("drummer", 2)])
+  for letters in ["kgdcdgg", "kgdgdgc"] { sketch(tab, letters) }
+  expect verdicts(tab) == ["Sketch 1 stands", "Sketch 2 stands"]
+
+  // The third drummer strip begins a new round, so it needs no third drummer.
+  for _ in 0..2 {
+    make_strip(tab, "drummer", 2)
+    expect verdicts(tab) == ["Sketch 1 struck out by strip C", "Sketch 2 stands"]
+    expect tab.count(css("#sketch-1.struck")) == 1 and tab.count(css(".struck")) == 1
+  }
+}
+
+test "a sketch that's rolled out in vain is struck out as tried" {
+  tab = with_strips([("king", 3), ("goat", 3)])
+  sketch(tab, "kgdgcgd")
+  tab.click("Roll out the parade")
+  expect verdicts(tab) == ["Sketch 1 struck out, as you've tried it"]
+  expect rows(tab) == ["gdgcgdk", "", "", ""] and tab.texts(css("#fitting")) == ["7"]
+}
+
+test "a ring that a strip in the tray rules out is struck out at once" {
+  tab = with_strips([("king", 3), ("goat", 3), ("crane", 3)])
+  sketch(tab, "kgdcggd")
+  expect verdicts(tab) == ["Sketch 1 struck out by strip B"]
 }
