@@ -3,6 +3,7 @@ import ./figures { Figure, is_same_cast }
 import ./ring
 
 pub const most_sketches = 4
+pub const numbers = List.filled_by(most_sketches, at => at + 1)
 
 // Each sketch is kept by its number, turned as it was on the wheel.
 pub type Sketches = Map<Int, List<Figure>>
@@ -44,4 +45,31 @@ pub fn admission(kept: Sketches, answer: List<Figure>?, cast: [Figure]) -> Admis
   }
 
   :no_room
+}
+
+// A sketch as the notebook draws it. `marked` has the columns in which it differs from the first
+// standing sketch.
+pub data Row { key number: Int, verdict: Verdict, figures: List<Figure>, marked: List<Int> = [] }
+
+// Turns a sketch to agree with `model` in as many places as it can.
+pub fn best_turn(sketch: [Figure], model: [Figure]) -> List<Figure> {
+  require sketch.size > 0 and sketch.size == model.size
+  claim ring.is_recut(result, sketch)
+  claim every turned: List<Figure> {
+    if ring.is_recut(turned, sketch) {
+      differences(result, model).size <= differences(turned, model).size
+    }
+  }
+
+  turns = ring.places(sketch.size).map(start => ring.run(sketch, start, sketch.size))
+  turns.min_by(turned => differences(turned, model).size) else panic("a ring has a place")
+}
+
+// The places at which two rows have different figures.
+pub fn differences(one: [Figure], other: [Figure]) -> List<Int> {
+  claim every place: Int {
+    result.has(place) == (0 <= place < one.size and other.get(place) != one[place])
+  }
+
+  ring.places(one.size).filter(place => other.get(place) != one[place])
 }

@@ -1,4 +1,5 @@
 import json
+import random
 import ./exhibits { Exhibit }
 import ./game { Game, Move }
 import ./spelling { initials, spelled }
@@ -72,4 +73,16 @@ test "a wrong try strikes out each of its rotations, but a strip is the first re
   expect played.verdict(spelled("kgdgcdg")) == :stands
   played.play(:press(:crane, 2))
   expect played.verdict(spelled("kgdgcgd")) == :misfit(1)
+}
+
+test "no turn of a sketch agrees with the model in more places" (exhibit: Exhibit, seed: u16) {
+  var rng = random.new(seed), model = exhibit.cast(), rival = exhibit.cast()
+  rng.shuffle(edit model)
+  rng.shuffle(edit rival)
+  turned = best_turn(rival, model)
+  size = model.size
+  agreements = ring.places(size)
+    .map(turn => ring.places(size).count(at => (rival + rival)[turn + at] == model[at]))
+  expect ring.is_rotation(turned, rival)
+  expect size - differences(turned, model).size == agreements.max()
 }

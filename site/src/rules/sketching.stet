@@ -32,3 +32,28 @@ pub proof fn the_parade_is_never_struck_out(played: Game, sketch: [Figure]) {
   require ring.is_recut(sketch, played.seal.parade) and not played.has_ruled_out(sketch)
   claim if played.verdict(sketch) returns verdict { verdict == :stands }
 }
+
+pub fn Game.stands(self, number: Int) -> Bool {
+  @sketches.get(number) is some(sketch) and @verdict(sketch) == :stands
+}
+
+// The sketches that stand, from the lowest number.
+pub fn Game.standing(self) -> List<List<Figure>> {
+  sketches.numbers.filter(number => @stands(number)).filter_map(number => @sketches.get(number))
+}
+
+// A sketch as it's drawn beside the others.
+pub fn Game.row(self, number: Int) -> Row? {
+  claim (result is none) == not @sketches.has(number)
+  claim if result is some(row) and @sketches.get(number) is some(sketch) {
+    row.number == number and row.verdict == @verdict(sketch) and ring.is_recut(row.figures, sketch)
+  }
+
+  sketch = try @sketches.get(number)
+  verdict = @verdict(sketch)
+  if verdict != :stands { return Row { number, verdict, figures: sketch } }
+
+  model = @standing().first() else panic("this one stands")
+  figures = sketches.best_turn(sketch, model)
+  Row { number, verdict, figures, marked: sketches.differences(figures, model) }
+}

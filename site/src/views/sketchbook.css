@@ -12,6 +12,8 @@ li { display: grid; gap: 0.2rem; margin: 0.45rem 0 0; }
 .figures { position: relative; display: flex; margin-inline: -0.6rem; border-radius: 5px; background: #cfac86; }
 .cell { flex: 1; min-width: 0; padding-block: 0.2rem; }
 .cell :global(svg) { max-height: 2.4rem; }
+.marked { border-radius: 4px; background: var(--shell); box-shadow: inset 0 0 0 1.5px var(--night), 0 3px 0 var(--gold); }
+#legend { margin-top: 0.45rem; font-size: 0.8rem; }
 
 .struck .figures { background: #9b8974; }
 .struck .figures::after { content: ""; position: absolute; inset: 55% 0 auto; border-top: 2px solid var(--night); }

@@ -1,33 +1,38 @@
 // The notebook's page of rival parades.
 import icons { Icon }
 import widgets/toasts
-import ../rules/figures { Figure, names }
-import ../rules/sketches { Admission, Verdict, most_sketches }
+import ../rules/ring
+import ../rules/sketches { Admission, Row }
 import ../session
 import ../words
 import ./carvings { Portrait }
 
 pub view Sketchbook() {
+  live rows = sketches.numbers.filter_map(number => session.current.row(number))
+
   <section id="sketchbook" aria-label="Sketches">
     <div class="heading">
       <h3 class="caption">"Sketches"</h3>
       <button id="sketch-ring" class="small" on.click={sketch_ring()}>"Sketch this ring"</button>
     </div>
     <ul aria-live="polite">
-      for number in 1..=most_sketches {
-        sketch = session.current.sketches.get(number) else continue
-        <Sketch number={number} figures={sketch} verdict={session.current.verdict(sketch)}/>
-      }
+      for row in @rows { <Sketch row={row}/> }
     </ul>
+    if @rows.first_where(row => row.verdict == :stands) is some(model)
+        and @rows.any(row => not row.marked.is_empty()) {
+      <p id="legend" class="aside">"A boxed figure differs from sketch {model.number}."</p>
+    }
   </section>
 }
 
-view Sketch(number: Int, figures: [Figure], verdict: Verdict) {
-  <li id="sketch-{number}" class.struck={verdict != :stands}>
+view Sketch(row: Row) {
+  number = row.number
+
+  <li id="sketch-{number}" class.struck={row.verdict != :stands}>
     <div class="heading">
       <p class="verdict" aria-atomic="true">
         <span class="title">"Sketch {number}"</span>
-        match verdict {
+        match row.verdict {
           :stands => <span class="sr-only">" stands"</span>
           :misfit(index) => " struck out by strip {words.letter(index)}"
           :tried => " struck out, as you've tried it"
@@ -42,12 +47,19 @@ view Sketch(number: Int, figures: [Figure], verdict: Verdict) {
         <Icon name={icons.eraser}/>
       </button>
     </div>
-    <div class="figures" role="img" aria-label={names(figures)}>
-      for place, figure in figures key place {
-        <span class="cell"><Portrait figure={figure}/></span>
+    <div class="figures" role="img" aria-label={describe(row)}>
+      for place, figure in row.figures key place {
+        <span class="cell" class.marked={row.marked.has(place)}><Portrait figure={figure}/></span>
       }
     </div>
   </li>
+}
+
+// Gives "king, goat (differs), drummer".
+fn describe(row: Row) -> Text {
+  ring.places(row.figures.size)
+    .map(at => "{row.figures[at].name}{if row.marked.has(at) { " (differs)" } else { "" }}")
+    .join(", ")
 }
 
 fn sketch_ring() {

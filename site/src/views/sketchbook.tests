@@ -25,6 +25,11 @@ fn rows(tab: BrowserTab) -> List<Text> {
   })
 }
 
+// The columns that are marked in a sketch, counted from 1.
+fn marks(tab: BrowserTab, number: Int) -> List<Int> {
+  [1, 2, 3, 4, 5, 6, 7].filter(at => tab.count(css("#sketch-{number} .marked:nth-child({at})")) > 0)
+}
+
 fn verdicts(tab: BrowserTab) -> List<Text> { tab.texts(css("#sketchbook .verdict")) }
 
 test "a ring is sketched or refused with the reason, and costs no clay or stars" {
@@ -118,4 +123,29 @@ test "a ring that a strip in the tray rules out is struck out at once" {
   tab = with_strips([("king", 3), ("goat", 3), ("crane", 3)])
   sketch(tab, "kgdcggd")
   expect verdicts(tab) == ["Sketch 1 struck out by strip B"]
+}
+
+test "standing sketches are turned to the first of them, and marked where they differ" {
+  tab = with_strips([("king", 3)])
+  sketch(tab, "kgdcgdg")
+  expect tab.count(css(".marked, #legend")) == 0
+  for letters in ["gcdg", "gcgd"] {
+    tab.press_in(css("#strip-0"), "right")
+    pencil_from(tab, 4, letters)
+    tab.click("Sketch this ring")
+    tab.press_in(css("#strip-0"), "left")
+  }
+
+  // The third agrees best when its king isn't under the others'.
+  expect rows(tab) == ["gdcgdgk", "gdgcdgk", "gdkgdgc", ""]
+  expect marks(tab, 1) == [] and marks(tab, 2) == [3, 4] and marks(tab, 3) == [3, 7]
+  expect tab.name_of(css("#sketch-2 .figures"))
+    == "goat, drummer, goat (differs), crane (differs), drummer, goat, king"
+
+  // Once the first has been tried, the second is drawn as it was sketched.
+  pencil_from(tab, 3, "cgdg")
+  tab.click("Roll out the parade")
+  expect rows(tab) == ["gdcgdgk", "kgdgcdg", "kgdgcgd", ""]
+  expect marks(tab, 1) == [] and marks(tab, 2) == [] and marks(tab, 3) == [6, 7]
+  expect tab.texts(css("#legend")) == ["A boxed figure differs from sketch 2."]
 }
