@@ -71,6 +71,7 @@ pub type Move =
   | erase(place: Int)
   | sketch
   | rub_out(number: Int)
+  | put_back(number: Int)
   | take_hint
   | roll_out
   | give_up
@@ -112,6 +113,7 @@ pub fn Game.play(edit self, move: Move) {
         :press(_, _)
           if index == 0 and old @seal.impressions.size == 0 and @seal.impressions.size == 1 =>
             @starts.has(index)
+        :put_back(number) if (old self).is_displaced(index, number) => not @starts.has(index)
         else => @starts.get(index) == (old @starts).get(index)
       }
     }
@@ -122,6 +124,8 @@ pub fn Game.play(edit self, move: Move) {
       match move {
         :pencil(marked, figure) if marked == place => @pencil.get(place) == figure
         :erase(marked) if marked == place => not @pencil.has(place)
+        :put_back(number) if (old self).stands(number) =>
+          @sketches.get(number) is some(sketch) and @pencil.get(place) == sketch[place]
         else => @pencil.get(place) == (old @pencil).get(place)
       }
     }
@@ -166,6 +170,11 @@ pub fn Game.play(edit self, move: Move) {
     }
   }
 
+  // After a standing sketch is put on the wheel, the ring reads as that sketch.
+  claim if not old @is_over() and move is :put_back(number) and (old self).stands(number) {
+    @sketches.get(number) is some(sketch) and @spells(sketch)
+  }
+
   if @is_over() { return }
   match move {
     :press(first, length) => @press(first, length)
@@ -177,6 +186,7 @@ pub fn Game.play(edit self, move: Move) {
     :erase(place) => _ = @pencil.swap_remove(place)
     :sketch => @sketch()
     :rub_out(number) => _ = @sketches.swap_remove(number)
+    :put_back(number) => @put_back(number)
     :take_hint => @take_hint()
     :roll_out => @roll_out()
     :give_up => @outcome = :given_up

@@ -50,7 +50,7 @@ pub proof fn sketches_tell_nothing(one: Game, other: Game, sketch: [Figure], num
 
 pub proof fn the_wheel_tells_nothing(one: Game, other: Game, move: Move) {
   require look_alike(one, other)
-  require move is :lay(_, _) | :lift(_) | :pencil(_, _) | :erase(_) | :sketch | :rub_out(_)
+  require move is :lay(_, _) | :lift(_) | :pencil(_, _) | :erase(_) | :sketch | :rub_out(_) | :put_back(_)
   claim if one.after(move) returns one_next and other.after(move) returns other_next {
     look_alike(one_next, other_next)
   }

@@ -86,3 +86,30 @@ test "no turn of a sketch agrees with the model in more places" (exhibit: Exhibi
   expect ring.is_rotation(turned, rival)
   expect size - differences(turned, model).size == agreements.max()
 }
+
+test "a sketch that's struck out or missing isn't put on the wheel" {
+  var played = pressed([(:king, 3), (:goat, 3)])
+  sketch(edit played, "kgdcggd")
+  played.play(:erase(3))
+  before = copy played
+  played.play(:put_back(each(0, 1, 2)))
+  expect played == before
+}
+
+test "putting a sketch back lifts just the strips that disagree" (exhibit: Exhibit, seed: u16) {
+  var rng = random.new(seed), played = Game(exhibit.carve(seed))
+  size = played.size()
+  right = ring.run(played.seal.parade, rng.below(size), size)
+  for place, figure in right { played.play(:pencil(place, figure)) }
+  played.play(:sketch)
+  for index in 0..5 {
+    played.play(:press(right[rng.below(size)], rng.between(2, 3)))
+    played.play(if rng.chance(0.8) { :lay(index, rng.below(size)) } else { :lift(index) })
+    played.play(:pencil(rng.below(size), right[rng.below(size)]))
+  }
+
+  staying =
+    played.laid().filter(piece => (right + right)[piece.start..].starts_with(piece.strip.figures))
+  played.play(:put_back(1))
+  expect played.laid() == staying and played.answer() == right
+}

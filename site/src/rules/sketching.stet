@@ -57,3 +57,24 @@ pub fn Game.row(self, number: Int) -> Row? {
   figures = sketches.best_turn(sketch, model)
   Row { number, verdict, figures, marked: sketches.differences(figures, model) }
 }
+
+// This sketch stands, and the strip at `index` disagrees with it where it lies.
+spec fn Game.is_displaced(self, index: Int, number: Int) -> Bool {
+  @stands(number)
+    and @sketches.get(number) is some(sketch)
+    and @seal.impressions.get(index) is some(made)
+    and @starts.get(index) is some(start)
+    and any step, figure in made.strip.figures {
+      sketch[(start + step).floor_mod(sketch.size)] != figure
+    }
+}
+
+fn Game.put_back(edit self, number: Int) {
+  if not @stands(number) { return }
+  sketch = @sketches[number]
+  for place, figure in sketch { @pencil[place] = figure }
+  for piece in @laid() {
+    under = ring.run(sketch, piece.start.floor_mod(sketch.size), piece.strip.figures.size)
+    if piece.strip.figures != under { _ = @starts.swap_remove(piece.index) }
+  }
+}

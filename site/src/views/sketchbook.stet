@@ -38,6 +38,15 @@ view Sketch(row: Row) {
           :tried => " struck out, as you've tried it"
         }
       </p>
+      if row.verdict == :stands {
+        <button
+          class="small"
+          aria-label="Put on the wheel: sketch {number}"
+          on.click={put_back(number)}
+        >
+          "Put on the wheel"
+        </button>
+      }
       <button
         class="small ghost icon"
         aria-label="Rub out sketch {number}"
@@ -78,6 +87,11 @@ fn refusal(admission: Admission) -> Text? {
     :same_as(number) => "You already have this parade, as sketch {number}."
     :no_room => "The notebook holds only four sketches. Rub one out first."
   }
+}
+
+fn put_back(number: Int) {
+  session.play(:put_back(number))
+  Window.scroll_into_view("wheel")
 }
 
 fn rub_out(number: Int) {

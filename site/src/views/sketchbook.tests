@@ -1,5 +1,5 @@
 import test_tabs { BrowserTab, css, open_blank_tab, open_tab }
-import ../player { drawn, make_strip, pencil_from, sketch }
+import ../player { drawn, make_strip, pencil_from, pencil_in, sketch }
 
 with test_tabs
 
@@ -114,7 +114,9 @@ test "twin strips of one round strike out a sketch that has their run once" {
 test "a sketch that's rolled out in vain is struck out as tried" {
   tab = with_strips([("king", 3), ("goat", 3)])
   sketch(tab, "kgdgcgd")
+  expect tab.is_visible("Put on the wheel: sketch 1")
   tab.click("Roll out the parade")
+  expect not tab.is_visible("Put on the wheel: sketch 1")
   expect verdicts(tab) == ["Sketch 1 struck out, as you've tried it"]
   expect rows(tab) == ["gdgcgdk", "", "", ""] and tab.texts(css("#fitting")) == ["7"]
 }
@@ -148,4 +150,32 @@ test "standing sketches are turned to the first of them, and marked where they d
   expect rows(tab) == ["gdcgdgk", "kgdgcdg", "kgdgcgd", ""]
   expect marks(tab, 1) == [] and marks(tab, 2) == [] and marks(tab, 3) == [6, 7]
   expect tab.texts(css("#legend")) == ["A boxed figure differs from sketch 2."]
+}
+
+test "a sketch goes back on the wheel, sends a strip that disagrees to the tray, and can win" {
+  tab = with_strips([("king", 3), ("goat", 3)])
+  sketch(tab, "kgdgcdg")
+  tab.press_in("Strip B: goat, drummer, goat", "enter")
+  tab.press("right")
+  pencil_in(tab, 3, "crane")
+  tab.click("Sketch this ring")
+  expect drawn(tab, "#ring") == "gdcgdgk" and rows(tab) == ["gdgcdgk", "gdcgdgk", "", ""]
+
+  tab.press_in("Put on the wheel: sketch 1", "enter")
+  expect drawn(tab, "#ring") == "gdgcdgk"
+  expect drawn(tab, "#strip-0") == "kgd" and drawn(tab, "#tray .flat") == "gdg"
+  tab.click("Roll out the parade")
+  expect tab.count(css(".earned")) == 3
+}
+
+test "a sketch goes back as it was sketched, and not as it's turned in the notebook" {
+  tab = with_strips([("king", 3)])
+  sketch(tab, "kgdgcdg")
+  tab.press_in(css("#strip-0"), "right")
+  pencil_from(tab, 4, "gcgd")
+  tab.click("Sketch this ring")
+  tab.click("Put on the wheel: sketch 1")
+  expect drawn(tab, "#ring") == "gdgcdgk" and drawn(tab, "#tray .flat") == "kgd"
+  tab.click("Put on the wheel: sketch 2")
+  expect drawn(tab, "#ring") == "kgdgcgd" and rows(tab) == ["gdgcdgk", "gdgcgdk", "", ""]
 }
