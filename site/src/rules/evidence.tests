@@ -34,7 +34,7 @@ fn orders(cast: [Figure]) -> List<List<Figure>> {
   })
 }
 
-fn could_make(parade: [Figure], strips: [Strip], used: [(Int, Int)]) -> Bool {
+pub fn could_make(parade: [Figure], strips: [Strip], used: [(Int, Int)]) -> Bool {
   next = strips.first() else return true
   twice_round = parade + parade
   for start in 0..parade.size {

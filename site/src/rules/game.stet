@@ -5,7 +5,7 @@ import ./figures { Figure, is_same_cast }
 import ./hints { Hint }
 import ./ring
 import ./seal { Seal, is_fair_press }
-import ./sketches { Admission, Row, Sketches, Verdict, most_sketches }
+import ./sketches { Admission, Forecast, Row, Sketches, Verdict, most_sketches }
 import ./wheel { Laid, Reading }
 
 part secrecy

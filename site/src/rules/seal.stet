@@ -1,6 +1,6 @@
 // A carved seal, the lump of clay that comes with it, and the impressions made so far.
 import json { Json }
-import ./figures { Figure }
+import ./figures { Figure, how_many }
 import ./ring
 
 part proofs/seal
@@ -99,6 +99,17 @@ pub fn Seal.cast(self) -> List<Figure> {
   claim is_permutation(@parade, result)
 
   @parade.sorted_by(figure => Int(figure))
+}
+
+// The round of the strip that a press would make, or none if the press would be refused. This goes
+// by the cast and the strips alone.
+pub fn Seal.next_round(self, first: Figure, length: Int) -> Int? {
+  claim (result is not none)
+    == (@parade.has(first) and shortest <= length <= min(@longest, unspent(self)))
+
+  carved = how_many(@cast(), first)
+  if carved == 0 or not (shortest <= length <= min(@longest, @clay_left())) { return none }
+  @strips().count(strip => strip.figures.first() == first) / carved
 }
 
 // All that the spec says of asking a seal for `length` figures from `first`, as a relation between

@@ -39,10 +39,11 @@ pub proof fn views_learn_nothing(one: Game, other: Game, index: Int, guess: [Fig
   prove every at, piece in one.laid() { piece == other.laid()[at] }
 }
 
-pub proof fn sketches_tell_nothing(one: Game, other: Game, sketch: [Figure], number: Int) {
+pub proof fn sketches_tell_nothing(one: Game, other: Game, sketch: [Figure], number: Int, first: Figure, length: Int) {
   require look_alike(one, other) and sketch.size > 0
   claim one.verdict(sketch) == other.verdict(sketch)
   claim one.admission() == other.admission()
+  claim one.forecast(first, length) == other.forecast(first, length)
   claim one.standing() == other.standing() and one.row(number) == other.row(number)
 
   views_learn_nothing(one, other, 0, sketch)

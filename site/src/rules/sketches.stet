@@ -1,6 +1,8 @@
 // The rival parades that a player keeps in the notebook. This is given only what a player can see.
+import ./evidence
 import ./figures { Figure, is_same_cast }
 import ./ring
+import ./seal { Strip }
 
 pub const most_sketches = 4
 pub const numbers = List.filled_by(most_sketches, at => at + 1)
@@ -72,4 +74,59 @@ pub fn differences(one: [Figure], other: [Figure]) -> List<Int> {
   }
 
   ring.places(one.size).filter(place => other.get(place) != one[place])
+}
+
+// What a press would do to tell the standing sketches apart.
+pub type Forecast = will | may | cannot
+
+// The strips that a sketch could give next, by their figures.
+pub fn could_give(
+  sketch: [Figure],
+  strips: [Strip],
+  first: Figure,
+  length: Size,
+  round: Int,
+) -> Set<List<Figure>> {
+  require sketch.size > 0 and length > 0
+  claim every figures: List<Figure> {
+    result.has(figures)
+      == (figures.size == length
+        and figures[0] == first
+        and evidence.fits(sketch, sketch, strips + [Strip { figures, round }]))
+  }
+
+  var possible = Set<List<Figure>>()
+  for start, figure in sketch {
+    figures = ring.run(sketch, start, length)
+    if figure == first and evidence.allows(sketch, strips + [Strip { figures, round }]) {
+      possible.add(figures)
+    }
+  }
+
+  possible
+}
+
+// `possible` has the strips that each standing sketch could give.
+pub fn forecast(possible: [Set<List<Figure>>]) -> Forecast {
+  spec is_any_shared = any later, one in possible {
+    any other in possible[..later] {
+      any figures in one { other.has(figures) }
+    }
+  }
+
+  spec is_all_shared = every one in possible {
+    every other in possible {
+      every figures in one { other.has(figures) }
+    }
+  }
+
+  claim result == if not is_any_shared { :will } else if is_all_shared { :cannot } else { :may }
+
+  is_shared = ring.places(possible.size).any(later => {
+    possible[..later].any(other => possible[later].any(figures => other.has(figures)))
+  })
+
+  if not is_shared { return :will }
+  is_same = possible.all(one => possible.all(other => one.all(figures => other.has(figures))))
+  if is_same { :cannot } else { :may }
 }

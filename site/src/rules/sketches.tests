@@ -1,5 +1,6 @@
 import json
 import random
+import ./evidence { could_make }
 import ./exhibits { Exhibit }
 import ./game { Game, Move }
 import ./spelling { initials, spelled }
@@ -112,4 +113,70 @@ test "putting a sketch back lifts just the strips that disagree" (exhibit: Exhib
     played.laid().filter(piece => (right + right)[piece.start..].starts_with(piece.strip.figures))
   played.play(:put_back(1))
   expect played.laid() == staying and played.answer() == right
+}
+
+// A game with a few strips, whose sketches are the parade or near misses of it.
+fn with_rivals(exhibit: Exhibit, seed: Int) -> Game {
+  var rng = random.new(seed), played = Game(exhibit.carve(seed))
+  size = played.size()
+  for _ in 0..rng.between(2, 5) {
+    var rival = copy played.seal.parade
+    rival.swap(rng.below(size), rng.below(size))
+    for place, figure in ring.run(rival, rng.below(size), size) {
+      played.play(:pencil(place, figure))
+    }
+
+    played.play(:sketch)
+  }
+
+  for _ in 0..rng.below(6) {
+    played.play(:press(played.seal.parade[rng.below(size)], rng.between(2, 3)))
+  }
+
+  played
+}
+
+// The plain model asks a real seal for the next strip's round, and tries every run of figures.
+fn plain_forecast(rivals: [List<Figure>], strips: [Strip], next: Strip) -> Forecast {
+  var runs: List<List<Figure>> = [[next.figures[0]]]
+  for _ in 1..next.figures.size {
+    runs = runs.flat_map(run => Figure.all.map(figure => run + [figure]))
+  }
+
+  givers = runs.map(figures => {
+    rivals.count(rival => could_make(rival, strips + [Strip { figures, round: next.round }], []))
+  })
+
+  if givers.all(count => count <= 1) { return :will }
+  if givers.all(count => count == 0 or count == rivals.size) { :cannot } else { :may }
+}
+
+test "the forecast agrees with trying every strip, and with what the press then does" {
+  set_time_limit(5m)
+  exhibit = Exhibit.all[each(0..6)]
+  var seen = Set<Forecast?>()
+  for seed in 1..=40 {
+    played = with_rivals(exhibit, seed)
+    strips = played.seal.strips()
+    rivals = played.sketches.values().filter(rival => could_make(rival, strips, []))
+    expect played.standing() == rivals
+    for first in Figure.all {
+      for length in 1..=4 {
+        said = played.forecast(first, length)
+        seen.add(said)
+        now = played.after(:press(first, length))
+        next = now.seal.strips().get(strips.size)
+        if rivals.size >= 2 and next is some(made) {
+          expect said == plain_forecast(rivals, strips, made)
+        } else {
+          expect said is none
+        }
+
+        if said == :will { expect now.standing().size <= 1 }
+        if said == :cannot { expect now.standing() == rivals or now.standing().is_empty() }
+      }
+    }
+  }
+
+  expect seen.size == 4
 }

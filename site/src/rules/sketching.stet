@@ -78,3 +78,27 @@ fn Game.put_back(edit self, number: Int) {
     if piece.strip.figures != under { _ = @starts.swap_remove(piece.index) }
   }
 }
+
+// This is none unless two or more sketches stand, and the press would be allowed.
+pub fn Game.forecast(self, first: Figure, length: Int) -> Forecast? {
+  round = try @seal.next_round(first, length)
+  standing = @standing()
+  if standing.size < 2 { return none }
+
+  strips = @seal.strips()
+  sketches.forecast(standing.map(sketch => sketches.could_give(sketch, strips, first, length, round)))
+}
+
+// Of any two standing sketches, at most one stands after a press that will tell them apart. After a
+// press that can't, both stand or neither does.
+pub proof fn the_forecast_never_lies(was: Game, first: Figure, length: Int, one: Int, other: Int) {
+  require not was.is_over() and seal.is_evenly_used(was.seal)
+  require one != other and was.stands(one) and was.stands(other)
+  claim if was.after(:press(first, length)) returns now and was.forecast(first, length) returns some(said) {
+    match said {
+      :will => not (now.stands(one) and now.stands(other))
+      :cannot => now.stands(one) == now.stands(other)
+      :may => true
+    }
+  }
+}

@@ -26,3 +26,8 @@
 .segmented button { min-width: 2rem; padding-inline: 0; }
 .primary { flex: 1; padding-inline: 0.5rem; white-space: nowrap; }
 .waiting { opacity: 0.6; cursor: progress; }
+
+#sketch-forecast { margin-top: -0.3rem; text-align: end; }
+#sketch-forecast:empty { margin-top: -0.75rem; }
+#sketch-forecast strong { color: var(--shell); }
+#sketch-forecast.decisive, #sketch-forecast.decisive strong { color: var(--gold); }

@@ -57,6 +57,7 @@ pub view Bench() {
       <button
         class="primary"
         disabled={not @can_press}
+        aria-describedby="sketch-forecast"
         class.waiting={press.running}
         on.click={press()}
       >
@@ -69,8 +70,27 @@ pub view Bench() {
         }
       </button>
     </div>
+    <SketchForecast first={@first} length={@length}/>
     <p class="sr-only" role="status">{@announcement}</p>
   </section>
+}
+
+view SketchForecast(first: Figure, length: Int) {
+  live outlook = session.current.forecast(first, length)
+
+  <p id="sketch-forecast" class="aside" role="status" class.decisive={@outlook == :will}>
+    if @outlook is some(outlook) {
+      "This press "
+      <strong>
+        match outlook {
+          :will => "will"
+          :may => "may"
+          :cannot => "can't"
+        }
+      </strong>
+      " tell your sketches apart."
+    }
+  </p>
 }
 
 // There's a pellet for each unit, and those that the next impression would take are marked.

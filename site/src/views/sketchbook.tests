@@ -179,3 +179,47 @@ test "a sketch goes back as it was sketched, and not as it's turned in the noteb
   tab.click("Put on the wheel: sketch 2")
   expect drawn(tab, "#ring") == "kgdgcgd" and rows(tab) == ["gdgcdgk", "gdgcgdk", "", ""]
 }
+
+fn forecast_for(tab: BrowserTab, first: Str, length: Int) -> Text {
+  tab.click("Start from a {first}")
+  tab.click("{length} figures")
+  tab.texts(css("#sketch-forecast")).join("")
+}
+
+test "the forecast says which press tells two sketches apart, until one is left" {
+  tab = with_strips([("king", 3), ("goat", 3)])
+  sketch(tab, "kgdgcdg")
+  expect forecast_for(tab, "crane", 2) == ""
+  sketch(tab, "kgdgcgd")
+  expect verdicts(tab) == ["Sketch 1 stands", "Sketch 2 stands"]
+  expect marks(tab, 1) == [] and marks(tab, 2) == [5, 6]
+  for (first, length, word) in [
+    ("king", 3, "can't"), ("goat", 2, "may"), ("goat", 3, "will"), ("crane", 2, "will"),
+  ] {
+    expect forecast_for(tab, first, length) == "This press {word} tell your sketches apart."
+  }
+
+  make_strip(tab, "crane", 2)
+  for _ in 0..2 {
+    expect verdicts(tab) == ["Sketch 1 stands", "Sketch 2 struck out by strip C"]
+    expect rows(tab) == ["gdgcdgk", "gdgcgdk", "", ""] and forecast_for(tab, "goat", 3) == ""
+    expect tab.texts(css("#clay, #fitting")) == ["6 of 14 left", "2"]
+    tab.reload()
+  }
+
+  tab.visit("/?seal=limestone-2")
+  expect rows(tab) == ["", "", "", ""]
+}
+
+test "the forecast is for the length that's left, and ends with the clay" {
+  tab = with_strips([("king", 3), ("king", 3), ("king", 3)])
+
+  // After the crane, these agree for one figure and differ at the next.
+  for letters in ["kgdcgdg", "kgdcggd"] { sketch(tab, letters) }
+  make_strip(tab, "king", 3)
+  tab.click("Start from a crane")
+  expect tab.texts(css("#sketch-forecast")) == ["This press can't tell your sketches apart."]
+  make_strip(tab, "king", 2)
+  expect verdicts(tab) == ["Sketch 1 stands", "Sketch 2 stands"]
+  expect tab.texts(css("#sketch-forecast")).join("") == ""
+}
