@@ -105,7 +105,7 @@ test "the arrow keys go through the cabinet, past a seal that's finished" {
 test "the guide opens, and closes again" {
   tab = open_tab("/")
   tab.click("How to play")
-  expect tab.is_visible("How to read a seal")
+  expect tab.is_visible("How to read a seal") and tab.has_text(css("dialog"), "Sketch the rivals.")
   tab.click("Back to the clay")
   expect not tab.is_visible("How to read a seal")
 }

@@ -1,4 +1,4 @@
-.guide { width: 34rem; }
+.guide { width: 40rem; }
 h2 { font-size: 1.6rem; outline: none; }
 strong { color: var(--gold); }
 svg { display: block; width: min(100%, 14rem); margin: 0.5rem auto; }

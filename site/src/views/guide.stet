@@ -29,6 +29,14 @@ pub view Guide(on.close) {
       "So with three goats, your first three goat strips begin at three different goats, "
       "however alike they look."
     </p>
+    <p>
+      <strong>"Sketch the rivals. "</strong>
+      "The notebook keeps up to four full rings, boxes the figures in which they differ, "
+      "and strikes out any that a strip or a wrong try rules out. "
+      "While two or more stand, the line under the Press button says whether that press "
+      "will, may or can't tell them apart. You can put one back on the wheel, or rub it out. "
+      "Sketches are free, but the last one standing may still be wrong."
+    </p>
     <p class="aside">
       <KeyCaps keys="enter"/>
       " lays a strip, "
