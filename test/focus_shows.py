@@ -6,6 +6,8 @@ import subprocess, sys, tempfile, threading, time
 # A ring round the smallest control has about 200 pixels.
 LEAST_PIXELS = 100
 
+CLICK = "new PointerEvent('click', { bubbles: true })"
+
 SETTLE = """(async () => {
   for (const _ of [1, 2]) await new Promise(requestAnimationFrame);
   await Promise.allSettled(document.getAnimations().map(animation => animation.finished));
@@ -98,10 +100,20 @@ with open_page() as tab:
         tab.wait_for(made)
         tab.wait_for(".order .primary:not(.waiting)")
 
+    # A sketch brings two more buttons.
+    for place, figure in enumerate(["goat", "crane", "drummer", "goat"], 3):
+        tab.run(f"document.querySelector('.place:nth-of-type({place})').dispatchEvent({CLICK})")
+        choice = f'[aria-label="Pencil in a {figure}"]'
+        tab.wait_for(choice)
+        tab.run(f"document.querySelector({choice!r}).click()")
+        tab.wait_for("body:not(:has(dialog[open]))")
+    tab.run("document.querySelector('#sketch-ring').click()")
+    tab.wait_for("#sketch-1")
+
     selector = "button:enabled:not([tabindex='-1']), [tabindex='0']"
     controls = f"[...document.querySelectorAll({selector!r})]"
     names = tab.run(f"{controls}.map(control => control.ariaLabel ?? control.textContent)")
-    assert len(names) >= 19, names
+    assert len(names) >= 23, names
     hidden = [name for at, name in enumerate(names) if not tab.focus_shows(f"{controls}[{at}]")]
     if hidden:
         sys.exit(f"The focus doesn't show on: {'; '.join(hidden)}")

@@ -1,7 +1,16 @@
 // What page tests do as a player. The first seal's parade is: king, goat, drummer, goat, crane,
 // drummer, goat.
-import test_tabs { BrowserTab, css, wait }
+import json
+import test_tabs { BrowserTab, css, open_blank_tab, wait }
+import ./rules/collection { Collection }
 import ./rules/spelling { spelled }
+
+pub fn open_with(saved: Collection) -> BrowserTab {
+  tab = open_blank_tab()
+  tab.store(:local, "parade-on-the-seal", json.encode(saved))
+  tab.visit("/")
+  tab
+}
 
 pub fn make_strip(tab: BrowserTab, first: Str, length: Int) {
   tab.click("Start from a {first}")

@@ -73,9 +73,17 @@ test "two parades that give the same strips look the same until the game ends" {
   // outline takes too long to compare at every step.
   in_step(one, other, tab => fill_gaps(tab, "gcdg"))
   expect drawn(one, "#ring") == "gdgcdgk"
+
+  // The first sketch is right on one seal, and the second on the other.
+  in_step(one, other, tab => tab.click("Sketch this ring"))
+  in_step(one, other, tab => fill_gaps(tab, "cdgg"))
+  in_step(one, other, tab => tab.click("Sketch this ring"))
+  in_step(one, other, tab => tab.click("Put on the wheel: sketch 1"))
+  expect drawn(one, "#ring") == "gdgcdgk" and one.has_text(css("#sketch-forecast"), "This press")
   expect outline(one, "main") == outline(other, "main")
 
   in_step(one, other, tab => fill_gaps(tab, "ggcd"))
+  in_step(one, other, tab => tab.click("Sketch this ring"))
   in_step(one, other, tab => tab.click("Roll out the parade"))
   expect one.has_text(css("#advice"), "That isn't the parade")
   in_step(one, other, tab => tab.click("Place 3: goat, penciled in"))

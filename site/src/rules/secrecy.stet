@@ -39,7 +39,14 @@ pub proof fn views_learn_nothing(one: Game, other: Game, index: Int, guess: [Fig
   prove every at, piece in one.laid() { piece == other.laid()[at] }
 }
 
-pub proof fn sketches_tell_nothing(one: Game, other: Game, sketch: [Figure], number: Int, first: Figure, length: Int) {
+pub proof fn sketches_tell_nothing(
+  one: Game,
+  other: Game,
+  sketch: [Figure],
+  number: Int,
+  first: Figure,
+  length: Int,
+) {
   require look_alike(one, other) and sketch.size > 0
   claim one.verdict(sketch) == other.verdict(sketch)
   claim one.admission() == other.admission()
@@ -51,7 +58,13 @@ pub proof fn sketches_tell_nothing(one: Game, other: Game, sketch: [Figure], num
 
 pub proof fn the_wheel_tells_nothing(one: Game, other: Game, move: Move) {
   require look_alike(one, other)
-  require move is :lay(_, _) | :lift(_) | :pencil(_, _) | :erase(_) | :sketch | :rub_out(_) | :put_back(_)
+  require move is :lay(_, _)
+    | :lift(_)
+    | :pencil(_, _)
+    | :erase(_)
+    | :sketch
+    | :rub_out(_)
+    | :put_back(_)
   claim if one.after(move) returns one_next and other.after(move) returns other_next {
     look_alike(one_next, other_next)
   }

@@ -16,11 +16,10 @@ pub fn Game.verdict(self, sketch: [Figure]) -> Verdict {
   claim match result {
     :stands => evidence.fits(sketch, sketch, strips) and not was_tried
     :tried => evidence.fits(sketch, sketch, strips) and was_tried
-    :misfit(index) =>
-      0 <= index < strips.size
-        and not evidence.fits(sketch, sketch, strips)
-        and not evidence.fits(sketch, sketch, strips[..index + 1])
-        and every earlier in 0..index { evidence.fits(sketch, sketch, strips[..earlier + 1]) }
+    :misfit(index) => 0 <= index < strips.size
+      and not evidence.fits(sketch, sketch, strips)
+      and not evidence.fits(sketch, sketch, strips[..index + 1])
+      and every earlier in 0..index { evidence.fits(sketch, sketch, strips[..earlier + 1]) }
   }
 
   if evidence.first_misfit(sketch, @seal.strips()) is some(index) { return :misfit(index) }
@@ -86,7 +85,9 @@ pub fn Game.forecast(self, first: Figure, length: Int) -> Forecast? {
   if standing.size < 2 { return none }
 
   strips = @seal.strips()
-  sketches.forecast(standing.map(sketch => sketches.could_give(sketch, strips, first, length, round)))
+  sketches.forecast(
+    standing.map(sketch => sketches.could_give(sketch, strips, first, length, round))
+  )
 }
 
 // Of any two standing sketches, at most one stands after a press that will tell them apart. After a
@@ -94,7 +95,8 @@ pub fn Game.forecast(self, first: Figure, length: Int) -> Forecast? {
 pub proof fn the_forecast_never_lies(was: Game, first: Figure, length: Int, one: Int, other: Int) {
   require not was.is_over() and seal.is_evenly_used(was.seal)
   require one != other and was.stands(one) and was.stands(other)
-  claim if was.after(:press(first, length)) returns now and was.forecast(first, length) returns some(said) {
+  claim if was.after(:press(first, length)) returns now
+      and was.forecast(first, length) returns some(said) {
     match said {
       :will => not (now.stands(one) and now.stands(other))
       :cannot => now.stands(one) == now.stands(other)

@@ -28,6 +28,6 @@
 .waiting { opacity: 0.6; cursor: progress; }
 
 #sketch-forecast { margin-top: -0.3rem; text-align: end; }
-#sketch-forecast:empty { margin-top: -0.75rem; }
+#sketch-forecast:empty { position: absolute; }
 #sketch-forecast strong { color: var(--shell); }
 #sketch-forecast.decisive, #sketch-forecast.decisive strong { color: var(--gold); }

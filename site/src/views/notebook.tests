@@ -1,18 +1,10 @@
-import json
-import test_tabs { BrowserTab, css, open_blank_tab, open_tab, wait }
-import ../player { drawn, make_strip, pencil_and_roll_out, pencil_in }
+import test_tabs { css, open_tab, wait }
+import ../player { drawn, make_strip, open_with, pencil_and_roll_out, pencil_in }
 import ../rules/collection { Collection, Label }
 import ../rules/ring
 import ../rules/spelling { spelled }
 
 with test_tabs
-
-fn open_with(saved: Collection) -> BrowserTab {
-  tab = open_blank_tab()
-  tab.store(:local, "parade-on-the-seal", json.encode(saved))
-  tab.visit("/")
-  tab
-}
 
 test "the notebook counts the parades that fit, and the figures on the ring" {
   tab = open_tab("/")

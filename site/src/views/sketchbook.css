@@ -11,12 +11,12 @@ li { display: grid; gap: 0.2rem; margin: 0.45rem 0 0; }
 /* A row runs into the notebook's margins, to give a long parade more room. */
 .figures { position: relative; display: flex; margin-inline: -0.6rem; border-radius: 5px; background: #cfac86; }
 .cell { flex: 1; min-width: 0; padding-block: 0.2rem; }
-.cell :global(svg) { max-height: 2.4rem; }
-.marked { border-radius: 4px; background: var(--shell); box-shadow: inset 0 0 0 1.5px var(--night), 0 3px 0 var(--gold); }
+.cell :global(svg) { max-height: 1.8rem; }
+.marked { border-radius: 4px; background: var(--shell); outline: 1px solid var(--night); outline-offset: -1px; box-shadow: 0 3px 0 var(--gold); }
 #legend { margin-top: 0.45rem; font-size: 0.8rem; }
 
-.struck .figures { background: #9b8974; }
-.struck .figures::after { content: ""; position: absolute; inset: 55% 0 auto; border-top: 2px solid var(--night); }
+.struck .figures { background: #b3a797; }
+.struck .figures::after { content: ""; position: absolute; inset: 55% 0 auto; border-top: 1px solid var(--night); }
 
 /* Where the notebook has a column of its own, a long parade widens it. */
 @media (width > 70rem) {

@@ -1,5 +1,7 @@
 import test_tabs { BrowserTab, css, open_blank_tab, open_tab }
-import ../player { drawn, make_strip, pencil_from, pencil_in, sketch }
+import ../player { drawn, is_in_view, make_strip, open_with, pencil_from, pencil_in, sketch }
+import ../rules/collection { Collection, Label }
+import ../rules/spelling { spelled }
 
 with test_tabs
 
@@ -222,4 +224,73 @@ test "the forecast is for the length that's left, and ends with the clay" {
   make_strip(tab, "king", 2)
   expect verdicts(tab) == ["Sketch 1 stands", "Sketch 2 stands"]
   expect tab.texts(css("#sketch-forecast")).join("") == ""
+}
+
+// Lapis no. 5, with these presses of six figures, and four sketches.
+fn lapis_with_sketches(firsts: Str) -> Collection {
+  label = Label { exhibit: :lapis, number: 5 }
+  var saved = Collection()
+  for letters in [
+    "kdgkkkdggggdgdgddg", "ggggdgddgdgkdgkkkd", "kdkgkkdggggdgdgddg", "kdgkkkdggggdggdddg",
+  ] {
+    for place, figure in spelled(letters) { saved.play(label, :pencil(place, figure)) }
+    saved.play(label, :sketch)
+  }
+
+  for first in spelled(firsts) { saved.play(label, :press(first, 6)) }
+  saved
+}
+
+test "four sketches of the largest seal are legible and in line, on a laptop and a phone" {
+  set_time_limit(120s)
+  (width, height) = each((1366, 650), (1280, 800), (390, 800))
+  tab = open_with(lapis_with_sketches("kkkkg"))
+  tab.resize(width, height)
+  expect not tab.overflows_horizontally(css("html"))
+
+  figures = tab.bounding_boxes(css("#sketchbook .portrait"))
+  expect figures.size == 4 * 18
+  for at, figure in figures {
+    expect figure.width >= 19.0 and figure.x == figures[at % 18].x
+    if at % 18 > 0 {
+      expect figure.x + 0.1 >= figures[at - 1].x + figures[at - 1].width
+    }
+  }
+
+  for selector in [
+    "#sketchbook :is(h3, button, p, .figures), #tally, .evidence",
+    ".panel, .placard, #wheel, .tools",
+  ] {
+    parts = tab.bounding_boxes(css(selector))
+    for at, part in parts { expect not parts[..at].any(other => other.overlaps(part)) }
+  }
+}
+
+test "a laptop still shows a new strip when there are sketches and a forecast" {
+  set_time_limit(120s)
+  (width, height) = each((1366, 650), (1280, 800))
+  tab = open_with(lapis_with_sketches("kk"))
+  tab.set_frame_rate(10)
+  tab.resize(width, height)
+  make_strip(tab, "king", 6)
+  expect tab.has_text(css("#sketch-forecast"), "This press")
+  for part in ["#loose-2", ".order .primary", "#sketch-forecast", "#wheel"] {
+    expect is_in_view(tab, css(part), width, height)
+  }
+}
+
+test "a finger sketches a ring, puts it back and rubs it out" {
+  tab = open_blank_tab()
+  tab.add_touch_screen()
+  tab.resize(390, 800)
+  tab.visit("/")
+  tab.set_frame_rate(10)
+  make_strip(tab, "king", 3)
+  pencil_from(tab, 3, "gcdg")
+  tab.tap("Sketch this ring")
+  pencil_in(tab, 3, "king")
+  tab.tap("Put on the wheel: sketch 1")
+  expect drawn(tab, "#ring") == "gdgcdgk"
+  tab.tap("Rub out sketch 1")
+  expect rows(tab) == ["", "", "", ""]
 }
