@@ -4,6 +4,7 @@ import ./ring
 import ./seal { Impression, Seal, Strip }
 
 part proofs/evidence
+part proofs/fitting
 
 // `uncounted` means that the search was stopped because it was taking too long.
 pub type Possibilities = exactly(Int) | many | uncounted
@@ -30,7 +31,7 @@ spec fn could_press(parade: [Figure], impressions: [Impression]) -> Bool {
   }
 }
 
-spec fn has_run(parade: [Figure], run: [Figure], start: Int) -> Bool {
+pub spec fn has_run(parade: [Figure], run: [Figure], start: Int) -> Bool {
   parade.size > 0
     and start >= 0
     and every step, figure in run { parade[(start + step) % parade.size] == figure }
@@ -100,7 +101,15 @@ pub fn allows(parade: [Figure], strips: [Strip]) -> Bool {
   require parade.size > 0
   claim result == fits(parade, parade, strips)
 
-  needs_of(strips).all(need => occurrences(parade, need.run) >= need.times)
+  // Each strip's run has to occur once for every strip of its round that begins with that run.
+  proof counting_is_enough(parade, strips)
+  for strip in strips {
+    times =
+      strips.count(other => other.round == strip.round and other.figures.starts_with(strip.figures))
+    if occurrences(parade, strip.figures) < times { return false }
+  }
+
+  true
 }
 
 // The index of the earliest strip that, with those before it, doesn't fit this parade.
@@ -113,11 +122,28 @@ pub fn first_misfit(parade: [Figure], strips: [Strip]) -> Int? {
       and every earlier in 0..index { fits(parade, parade, strips[..earlier + 1]) }
   }
 
-  ring.places(strips.size).find_where(index => not allows(parade, strips[..index + 1]))
+  proof every_start_fits(parade, strips)
+  for index in 0..strips.size {
+    invariant every earlier in 0..index { fits(parade, parade, strips[..earlier + 1]) }
+
+    if not allows(parade, strips[..index + 1]) { return index }
+  }
+
+  none
 }
 
 fn occurrences(parade: [Figure], run: [Figure]) -> Int {
-  ring.places(parade.size).count(start => ring.run(parade, start, run.size) == run)
+  require parade.size > 0
+  claim result == times_run(parade, run, parade.size)
+
+  var found = 0
+  for start in 0..parade.size {
+    invariant found == times_run(parade, run, start)
+
+    if ring.run(parade, start, run.size) == run { found += 1 }
+  }
+
+  found
 }
 
 fn searched(cast: [Figure], strips: [Strip], limit: Int, patience: Int) -> Search {
