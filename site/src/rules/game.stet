@@ -4,10 +4,11 @@ import ./evidence
 import ./figures { Figure, is_same_cast }
 import ./hints { Hint }
 import ./ring
-import ./seal { Seal, is_fair_press }
-import ./sketches { Admission, Forecast, Row, Sketches, Verdict, most_sketches }
+import ./seal { Seal, Strip, is_fair_press }
+import ./sketches { Admission, Forecast, Row, Sketches, Trial, Verdict, most_sketches }
 import ./wheel { Laid, Reading }
 
+part proofs/sketching
 part secrecy
 part sketching
 
@@ -160,6 +161,10 @@ pub fn Game.play(edit self, move: Move) {
   claim every tried in old @wrong_answers { @wrong_answers.has(tried) }
 
   // A sketch stays as it was made until it's rubbed out.
+  claim every number, sketch in old @sketches {
+    move == :rub_out(number) or @sketches.get(number) == sketch
+  }
+
   claim if not old @is_over() {
     every number: Int {
       match move {

@@ -106,6 +106,9 @@ pub fn Seal.cast(self) -> List<Figure> {
 pub fn Seal.next_round(self, first: Figure, length: Int) -> Int? {
   claim (result is not none)
     == (@parade.has(first) and shortest <= length <= min(@longest, unspent(self)))
+  claim if result is some(round) {
+    round == times_chosen(@impressions, first) / @parade.count(figure => figure == first)
+  }
 
   carved = how_many(@cast(), first)
   if carved == 0 or not (shortest <= length <= min(@longest, @clay_left())) { return none }

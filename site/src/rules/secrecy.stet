@@ -39,35 +39,42 @@ pub proof fn views_learn_nothing(one: Game, other: Game, index: Int, guess: [Fig
   prove every at, piece in one.laid() { piece == other.laid()[at] }
 }
 
-pub proof fn sketches_tell_nothing(
-  one: Game,
-  other: Game,
-  sketch: [Figure],
-  number: Int,
-  first: Figure,
-  length: Int,
-) {
-  require look_alike(one, other) and sketch.size > 0
-  claim one.verdict(sketch) == other.verdict(sketch)
-  claim one.admission() == other.admission()
-  claim one.forecast(first, length) == other.forecast(first, length)
-  claim one.standing() == other.standing() and one.row(number) == other.row(number)
+pub proof fn sketches_tell_nothing(one: Game, other: Game, number: Int, guess: [Figure]) {
+  require look_alike(one, other) and guess.size > 0
+  claim one.admission() == other.admission() and one.verdict(guess) == other.verdict(guess)
+  claim one.stands(number) == other.stands(number) and one.standing() == other.standing()
+  claim one.row(number) == other.row(number)
 
-  views_learn_nothing(one, other, 0, sketch)
+  views_learn_nothing(one, other, 0, guess)
+  prove every last in 0..=4 { standing_up_to(one, last) == standing_up_to(other, last) }
+}
+
+pub proof fn the_forecast_tells_nothing(one: Game, other: Game, first: Figure, length: Int) {
+  require look_alike(one, other)
+  claim if one.forecast(first, length) returns one_said
+      and other.forecast(first, length) returns other_said {
+    one_said == other_said
+  }
+
+  views_learn_nothing(one, other, 0, [])
+  prove every last in 0..=4 { standing_up_to(one, last) == standing_up_to(other, last) }
 }
 
 pub proof fn the_wheel_tells_nothing(one: Game, other: Game, move: Move) {
   require look_alike(one, other)
-  require move is :lay(_, _)
-    | :lift(_)
-    | :pencil(_, _)
-    | :erase(_)
-    | :sketch
-    | :rub_out(_)
-    | :put_back(_)
+  require move is :lay(_, _) | :lift(_) | :pencil(_, _) | :erase(_) | :rub_out(_) | :put_back(_)
   claim if one.after(move) returns one_next and other.after(move) returns other_next {
     look_alike(one_next, other_next)
   }
+}
+
+pub proof fn sketching_tells_nothing(one: Game, other: Game) {
+  require look_alike(one, other)
+  claim if one.after(:sketch) returns one_next and other.after(:sketch) returns other_next {
+    look_alike(one_next, other_next)
+  }
+
+  views_learn_nothing(one, other, 0, [])
 }
 
 pub proof fn a_verdict_tells_only_right_or_wrong(one: Game, other: Game) {

@@ -2,7 +2,11 @@
 part of game
 
 // What sketching the ring would do.
-pub fn Game.admission(self) -> Admission { sketches.admission(@sketches, @answer(), @seal.cast()) }
+pub fn Game.admission(self) -> Admission {
+  claim sketches.is_fair(result, @sketches, @answer(), @seal.parade)
+
+  sketches.admission(@sketches, @answer(), @seal.cast())
+}
 
 fn Game.sketch(edit self) {
   if @admission() is :numbered(number) and @answer() is some(full) { @sketches[number] = full }
@@ -30,15 +34,45 @@ pub fn Game.verdict(self, sketch: [Figure]) -> Verdict {
 pub proof fn the_parade_is_never_struck_out(played: Game, sketch: [Figure]) {
   require ring.is_recut(sketch, played.seal.parade) and not played.has_ruled_out(sketch)
   claim if played.verdict(sketch) returns verdict { verdict == :stands }
+
+  evidence.the_parade_fits(played.seal, sketch)
+}
+
+// A ring fits every strip, and isn't a rotation of a wrong try.
+spec fn is_standing(played: Game, sketch: [Figure]) -> Bool {
+  evidence.fits(sketch, sketch, played.seal.impressions.map(made => made.strip))
+    and every wrong in played.wrong_answers { not ring.is_recut(sketch, wrong) }
 }
 
 pub fn Game.stands(self, number: Int) -> Bool {
+  claim result == (@sketches.get(number) is some(sketch) and is_standing(self, sketch))
+
   @sketches.get(number) is some(sketch) and @verdict(sketch) == :stands
 }
 
 // The sketches that stand, from the lowest number.
 pub fn Game.standing(self) -> List<List<Figure>> {
-  sketches.numbers.filter(number => @stands(number)).filter_map(number => @sketches.get(number))
+  claim result == standing_up_to(self, 4)
+  claim every sketch in result { sketch.size == @seal.parade.size }
+
+  var standing = List<List<Figure>>()
+  for number in 1..most_sketches + 1 {
+    invariant standing == standing_up_to(self, number - 1)
+
+    if @stands(number) { standing.push(@sketches[number]) }
+  }
+
+  standing
+}
+
+spec fn standing_up_to(played: Game, last: Int) -> [List<Figure>] {
+  if last < 1 { return [] }
+  lower = standing_up_to(played, last - 1)
+  if played.sketches.get(last) is some(sketch) and is_standing(played, sketch) {
+    lower + [sketch]
+  } else {
+    lower
+  }
 }
 
 // A sketch as it's drawn beside the others.
@@ -48,8 +82,25 @@ pub fn Game.row(self, number: Int) -> Row? {
     row.number == number and row.verdict == @verdict(sketch) and ring.is_recut(row.figures, sketch)
   }
 
+  claim if result is some(row) {
+    if row.verdict == :stands {
+      standing_up_to(self, 4).first() is some(model)
+        and (every turned: List<Figure> {
+          if ring.is_recut(turned, @sketches[number]) {
+            sketches.agreement(turned, model) <= sketches.agreement(row.figures, model)
+          }
+        })
+        and every place: Int {
+          row.marked.has(place) == (0 <= place < model.size and row.figures[place] != model[place])
+        }
+    } else {
+      row.figures == @sketches[number] and row.marked.is_empty()
+    }
+  }
+
   sketch = try @sketches.get(number)
   verdict = @verdict(sketch)
+  proof ring.recut_is_reflexive(sketch)
   if verdict != :stands { return Row { number, verdict, figures: sketch } }
 
   model = @standing().first() else panic("this one stands")
@@ -59,8 +110,8 @@ pub fn Game.row(self, number: Int) -> Row? {
 
 // This sketch stands, and the strip at `index` disagrees with it where it lies.
 spec fn Game.is_displaced(self, index: Int, number: Int) -> Bool {
-  @stands(number)
-    and @sketches.get(number) is some(sketch)
+  @sketches.get(number) is some(sketch)
+    and is_standing(self, sketch)
     and @seal.impressions.get(index) is some(made)
     and @starts.get(index) is some(start)
     and any step, figure in made.strip.figures {
@@ -69,25 +120,39 @@ spec fn Game.is_displaced(self, index: Int, number: Int) -> Bool {
 }
 
 fn Game.put_back(edit self, number: Int) {
+  claim if (old self).stands(number) { @sketches.get(number) is some(sketch) and @spells(sketch) }
+
   if not @stands(number) { return }
   sketch = @sketches[number]
-  for place, figure in sketch { @pencil[place] = figure }
-  for piece in @laid() {
-    under = ring.run(sketch, piece.start.floor_mod(sketch.size), piece.strip.figures.size)
-    if piece.strip.figures != under { _ = @starts.swap_remove(piece.index) }
-  }
+  @pencil = sketches.as_pencil(sketch)
+  @starts = sketches.starts_under(sketch, @seal.strips(), @starts)
 }
 
 // This is none unless two or more sketches stand, and the press would be allowed.
 pub fn Game.forecast(self, first: Figure, length: Int) -> Forecast? {
-  round = try @seal.next_round(first, length)
-  standing = @standing()
-  if standing.size < 2 { return none }
+  claim (result is not none)
+    == (standing_up_to(self, 4).size >= 2
+      and @seal.parade.has(first)
+      and 2 <= length <= min(@seal.longest, seal.unspent(@seal)))
+  claim if result is some(said) {
+    @trial(first, length) is some(trial) and said == trial.forecast(@standing())
+  }
 
-  strips = @seal.strips()
-  sketches.forecast(
-    standing.map(sketch => sketches.could_give(sketch, strips, first, length, round))
-  )
+  trial = try @trial(first, length)
+  standing = @standing()
+  if standing.size < 2 { none } else { trial.forecast(standing) }
+}
+
+fn Game.trial(self, first: Figure, length: Int) -> Trial? {
+  claim if result is some(trial) {
+    trial.strips == @seal.impressions.map(made => made.strip)
+      and trial.first == first
+      and trial.length == length
+      and trial.round == @seal.next_round(first, length)
+  }
+
+  round = try @seal.next_round(first, length)
+  Trial { strips: @seal.strips(), first, length, round }
 }
 
 // Of any two standing sketches, at most one stands after a press that will tell them apart. After a
@@ -102,5 +167,22 @@ pub proof fn the_forecast_never_lies(was: Game, first: Figure, length: Int, one:
       :cannot => now.stands(one) == now.stands(other)
       :may => true
     }
+  }
+
+  if was.after(:press(first, length)) returns now
+      and was.forecast(first, length) returns some(said)
+      and was.trial(first, length) returns some(trial) {
+    prove is_fair_press(was.seal, now.seal, first, length)
+    seal.the_next_round_is_known(was.seal, now.seal, first, length)
+    figures = now.seal.impressions[was.seal.impressions.size].strip.figures
+    prove now.seal.impressions.map(made => made.strip)
+      == trial.strips + [Strip { figures, round: trial.round }]
+
+    (a, b) = (was.sketches[one], was.sketches[other])
+    prove is_standing(now, a) == trial.could_give(a, figures)
+    prove is_standing(now, b) == trial.could_give(b, figures)
+    both_are_listed(was, one, other, 4)
+    prove if said == :will { trial.separates(a, b) }
+    prove if said == :cannot { trial.confuses(a, b) and trial.confuses(b, a) }
   }
 }

@@ -83,3 +83,13 @@ proof fn one_more_place(parade: [Figure], impressions: [Impression], first: Figu
     == starts_below(parade, impressions, first, place)
       + if parade.get(place) == first { impressions.count(made => made.start == place) } else { 0 }
 }
+
+// The round that's expected of a press is the one that its strip gets.
+internal proof fn the_next_round_is_known(was: Seal, now: Seal, first: Figure, length: Int) {
+  require is_evenly_used(was), is_fair_press(was, now, first, length)
+  claim if was.next_round(first, length) returns some(round) {
+    now.impressions.last() is some(made) and made.strip.round == round
+  }
+
+  if now.impressions.size > was.impressions.size { round_can_be_counted(was, now, first, length) }
+}
