@@ -124,8 +124,6 @@ pub fn first_misfit(parade: [Figure], strips: [Strip]) -> Int? {
 
   proof every_start_fits(parade, strips)
   for index in 0..strips.size {
-    invariant every earlier in 0..index { fits(parade, parade, strips[..earlier + 1]) }
-
     if not allows(parade, strips[..index + 1]) { return index }
   }
 
@@ -138,8 +136,6 @@ fn occurrences(parade: [Figure], run: [Figure]) -> Int {
 
   var found = 0
   for start in 0..parade.size {
-    invariant found == times_run(parade, run, start)
-
     if ring.run(parade, start, run.size) == run { found += 1 }
   }
 

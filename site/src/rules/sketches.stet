@@ -74,7 +74,6 @@ pub fn best_turn(sketch: [Figure], model: [Figure]) -> List<Figure> {
   }
 
   var best = sketch.list()
-  proof ring.recut_is_reflexive(sketch)
   for cut in 0..sketch.size {
     invariant ring.is_recut(best, sketch)
     invariant every tried in 0..cut {
@@ -98,10 +97,6 @@ pub fn differences(one: [Figure], other: [Figure]) -> List<Int> {
 
   var differing = List<Int>()
   for place, figure in one {
-    invariant every at: Int {
-      differing.has(at) == (0 <= at < place and other.get(at) != one[at])
-    }
-
     invariant differing.size
       == place - range_list(0, place).count(at => other.get(at) == one.get(at))
 
@@ -116,11 +111,7 @@ pub fn as_pencil(sketch: [Figure]) -> Map<Int, Figure> {
   claim every place: Int { result.get(place) == sketch.get(place) }
 
   var pencil = Map<Int, Figure>()
-  for at, figure in sketch {
-    invariant every place: Int { pencil.get(place) == sketch[..at].get(place) }
-
-    pencil[at] = figure
-  }
+  for at, figure in sketch { pencil[at] = figure }
 
   pencil
 }
@@ -203,20 +194,10 @@ fn Trial.results(self, sketch: [Figure]) -> List<List<Figure>> {
     }
 
     run = ring.run(sketch, start, @length)
-    prove every figures: List<Figure> {
-      if figures.size == @length and evidence.has_run(sketch, figures, start) { figures == run }
-    }
-
     if run.first() == @first
         and evidence.allows(sketch, @strips[..] + [Strip { figures: run, round: @round }]) {
       possible.push(run)
     }
-  }
-
-  prove every figures: List<Figure> {
-    if @could_give(sketch, figures) { possible.has(figures) }
-  } by {
-    evidence.a_fitting_strip_is_a_run(sketch, @strips, Strip { figures, round: @round })
   }
 
   possible

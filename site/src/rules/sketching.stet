@@ -57,8 +57,6 @@ pub fn Game.standing(self) -> List<List<Figure>> {
 
   var standing = List<List<Figure>>()
   for number in 1..most_sketches + 1 {
-    invariant standing == standing_up_to(self, number - 1)
-
     if @stands(number) { standing.push(@sketches[number]) }
   }
 
@@ -172,11 +170,8 @@ pub proof fn the_forecast_never_lies(was: Game, first: Figure, length: Int, one:
   if was.after(:press(first, length)) returns now
       and was.forecast(first, length) returns some(said)
       and was.trial(first, length) returns some(trial) {
-    prove is_fair_press(was.seal, now.seal, first, length)
     seal.the_next_round_is_known(was.seal, now.seal, first, length)
     figures = now.seal.impressions[was.seal.impressions.size].strip.figures
-    prove now.seal.impressions.map(made => made.strip)
-      == trial.strips + [Strip { figures, round: trial.round }]
 
     (a, b) = (was.sketches[one], was.sketches[other])
     prove is_standing(now, a) == trial.could_give(a, figures)

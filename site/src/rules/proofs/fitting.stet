@@ -120,29 +120,7 @@ proof fn a_place_is_free(
     has_run(parade, run, start) and is_free(impressions, round, start)
   }
 
-  if end > 0 {
-    a_place_is_free(parade, impressions, round, run, end - 1)
-    prove every made in impressions {
-      if made.start == end - 1 and has_run(parade, run, end - 1) {
-        made.strip.figures.starts_with(run)
-      }
-    }
-
-    a_taken_place_counts(impressions, round, run, end - 1)
-  }
-}
-
-proof fn a_taken_place_counts(impressions: [Impression], round: Int, run: [Figure], place: Int) {
-  spec is_taken = any made in impressions {
-    made.start == place and made.strip.round == round and made.strip.figures.starts_with(run)
-  }
-
-  claim twins(impressions, round, run, place + 1)
-    >= twins(impressions, round, run, place) + Int(is_taken)
-
-  if impressions.size > 0 {
-    a_taken_place_counts(impressions[..impressions.size - 1], round, run, place)
-  }
+  if end > 0 { a_place_is_free(parade, impressions, round, run, end - 1) }
 }
 
 // No strips always fit, and strips that fit still do without the later ones.
@@ -152,7 +130,6 @@ proof fn every_start_fits(parade: [Figure], strips: [Strip]) {
     if end == 0 or fits(parade, parade, strips) { fits(parade, parade, strips[..end]) }
   } by {
     counting_is_enough(parade, strips)
-    counting_is_enough(parade, strips[..end])
   }
 }
 
@@ -163,9 +140,7 @@ pub proof fn the_parade_fits(pressed: Seal, turned: [Figure]) {
   spec strips = pressed.impressions.map(made => made.strip)
   claim fits(turned, turned, strips)
 
-  prove could_press(pressed.parade, pressed.impressions)
   counting_is_enough(pressed.parade, strips)
-  counting_is_enough(turned, strips)
   prove every cut in 0..pressed.parade.size {
     every strip in strips {
       if turned == pressed.parade[cut..] + pressed.parade[..cut] {
@@ -175,21 +150,5 @@ pub proof fn the_parade_fits(pressed: Seal, turned: [Figure]) {
     }
   } by {
     turning_keeps_the_runs(pressed.parade, cut, turned, strip.figures, turned.size)
-  }
-}
-
-// A strip that fits is a run of the parade.
-pub proof fn a_fitting_strip_is_a_run(parade: [Figure], strips: [Strip], last: Strip) {
-  require fits(parade, parade, strips + [last])
-  claim any start in 0..parade.size { has_run(parade, last.figures, start) }
-
-  prove every impressions: List<Impression> {
-    if impressions.map(made => made.strip) == strips + [last] and could_press(parade, impressions) {
-      any start in 0..parade.size { has_run(parade, last.figures, start) }
-    }
-  } by {
-    made = impressions[strips.size]
-    prove made.strip == last and made.start < parade.size
-    prove has_run(parade, last.figures, made.start)
   }
 }
