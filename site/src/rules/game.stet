@@ -158,6 +158,10 @@ pub fn Game.play(edit self, move: Move) {
   }
 
   // No wrong try is forgotten.
+  claim if move == :roll_out and old @answer() is some(tried) and @outcome == :playing {
+    any wrong in @wrong_answers { ring.is_recut(tried, wrong) }
+  }
+
   claim every tried in old @wrong_answers { @wrong_answers.has(tried) }
 
   // A sketch stays as it was made until it's rubbed out.
@@ -236,6 +240,7 @@ fn Game.roll_out(edit self) {
   if ring.is_rotation(answer, @seal.parade) {
     @outcome = :won(answer)
   } else if not @has_ruled_out(answer) {
+    proof ring.recut_is_reflexive(answer)
     @wrong_answers.push(answer)
   }
 }
