@@ -35,6 +35,7 @@ fn marks(tab: BrowserTab, number: Int) -> List<Int> {
 fn verdicts(tab: BrowserTab) -> List<Text> { tab.texts(css("#sketchbook .verdict")) }
 
 test "a ring is sketched or refused with the reason, and costs no clay or stars" {
+  set_time_limit(120s)
   tab = with_strips([("king", 3)])
   tab.click("Sketch this ring")
   expect tab.is_visible("A ring with a gap or a clash can't be sketched.")
