@@ -1,5 +1,6 @@
 // One attempt at one seal, from the first impression to the verdict.
 import json { Json }
+import ./changes { Changes }
 import ./evidence
 import ./figures { Figure, is_same_cast }
 import ./hints { Hint }
@@ -11,6 +12,7 @@ import ./wheel { Laid, Reading }
 part proofs/sketching
 part secrecy
 part sketching
+part undoing
 
 // A win keeps the parade as the player turned it, so that it rolls out in their order.
 pub type Outcome = playing | won(List<Figure>) | given_up
@@ -73,6 +75,7 @@ pub type Move =
   | sketch
   | rub_out(number: Int)
   | put_back(number: Int)
+  | undo(changed: Changes)
   | take_hint
   | roll_out
   | give_up
@@ -115,6 +118,8 @@ pub fn Game.play(edit self, move: Move) {
           if index == 0 and old @seal.impressions.size == 0 and @seal.impressions.size == 1 =>
             @starts.has(index)
         :put_back(number) if (old self).is_displaced(index, number) => not @starts.has(index)
+        :undo(changed) if (old self).can_undo(changed) and changed.starts.has(index) =>
+          @starts.get(index) == changed.starts[index].was
         else => @starts.get(index) == (old @starts).get(index)
       }
     }
@@ -127,6 +132,8 @@ pub fn Game.play(edit self, move: Move) {
         :erase(marked) if marked == place => not @pencil.has(place)
         :put_back(number) if (old self).stands(number) =>
           @sketches.get(number) is some(sketch) and @pencil.get(place) == sketch[place]
+        :undo(changed) if (old self).can_undo(changed) and changed.pencil.has(place) =>
+          @pencil.get(place) == changed.pencil[place].was
         else => @pencil.get(place) == (old @pencil).get(place)
       }
     }
@@ -164,9 +171,11 @@ pub fn Game.play(edit self, move: Move) {
 
   claim every tried in old @wrong_answers { @wrong_answers.has(tried) }
 
-  // A sketch stays as it was made until it's rubbed out.
+  // A sketch stays as it was made until it's rubbed out, or its making is undone.
   claim every number, sketch in old @sketches {
-    move == :rub_out(number) or @sketches.get(number) == sketch
+    move == :rub_out(number)
+      or (move is :undo(changed) and changed.sketches.get(number)?.now == sketch)
+      or @sketches.get(number) == sketch
   }
 
   claim if not old @is_over() {
@@ -174,6 +183,8 @@ pub fn Game.play(edit self, move: Move) {
       match move {
         :sketch if old @admission() == :numbered(number) => @sketches.get(number) == old @answer()
         :rub_out(rubbed) if rubbed == number => not @sketches.has(number)
+        :undo(changed) if (old self).can_undo(changed) and changed.sketches.has(number) =>
+          @sketches.get(number) == changed.sketches[number].was
         else => @sketches.get(number) == (old @sketches).get(number)
       }
     }
@@ -196,6 +207,7 @@ pub fn Game.play(edit self, move: Move) {
     :sketch => @sketch()
     :rub_out(number) => _ = @sketches.swap_remove(number)
     :put_back(number) => @put_back(number)
+    :undo(changed) => @undo(changed)
     :take_hint => @take_hint()
     :roll_out => @roll_out()
     :give_up => @outcome = :given_up
