@@ -18,7 +18,7 @@ pub live strips = @current.seal.strips()
 
 pub fn play(move: Move) {
   open_label = @label
-  @saved.change(it => it.play(open_label, move))
+  _ = @saved.change(it => it.play(open_label, move))
 
   // The button that ended the game goes with it, and on a phone it was far down the page.
   if @current.is_over() {

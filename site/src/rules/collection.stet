@@ -1,5 +1,6 @@
 // Everything that a player has done, which is what the browser saves.
 import json { Json }
+import ./changes { Changes }
 import ./exhibits { Exhibit }
 import ./game { Game, Move }
 import ./seal { is_fair_press }
@@ -93,7 +94,8 @@ spec fn keeps_the_others(was: Collection, now: Collection, label: Label) -> Bool
   }
 }
 
-pub fn Collection.play(edit self, label: Label, move: Move) {
+// Returns what the move changed.
+pub fn Collection.play(edit self, label: Label, move: Move) -> ignorable Changes {
   // The move is made once, in the game that it names, which becomes the latest.
   spec was = (old self).game_of(label)
   claim @find(label) is some(now) and identical(now, was.after(move))
@@ -123,10 +125,12 @@ pub fn Collection.play(edit self, label: Label, move: Move) {
       }
   }
 
-  var played = @game_of(label)
-  played.play(move)
+  earlier = @game_of(label)
+  played = earlier.after(move)
+  changed = played.changes_since(earlier)
   @best_stars[label.exhibit] = max(@best(label.exhibit), stars.earned(played, label.exhibit.par))
   @keep(label, played)
+  changed
 }
 
 fn Collection.keep(edit self, label: Label, take played: Game) {

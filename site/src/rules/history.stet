@@ -1,0 +1,24 @@
+// The moves that can be taken back, for each game. It isn't saved.
+import ./changes { Changes }
+import ./collection { Label }
+import ./game { Game, Move }
+
+// A move that changed something.
+pub data Step { move: Move, changed: Changes }
+
+pub type History { steps: Map<Label, List<Step>> = Map() }
+
+pub fn History.new() -> History { History {} }
+
+// The step that Undo would take back, in the game that has this label.
+pub fn History.undoable(self, label: Label, current: Game) -> Step? {
+  last = try (try @steps.get(label)).last()
+  if current.can_undo(last.changed) { last } else { none }
+}
+
+// Notes a move that has been made in a game. An undo takes the last step off.
+pub fn History.record(edit self, label: Label, take step: Step) {
+  if step.changed.is_empty() { return }
+  edit steps = @steps.get_or_insert(label, [])
+  if step.move is :undo(_) { _ = steps.pop() } else { steps.push(step) }
+}
