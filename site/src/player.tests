@@ -1,14 +1,36 @@
 // What page tests do as a player. The first seal's parade is: king, goat, drummer, goat, crane,
 // drummer, goat.
 import json
-import test_tabs { BrowserTab, css, open_blank_tab, wait }
-import ./rules/collection { Collection }
+import test_tabs { BrowserTab, css, open_blank_tab, open_tab, wait }
+import ./rules/collection { Collection, Label }
 import ./rules/spelling { spelled }
 
 pub fn open_with(saved: Collection) -> BrowserTab {
   tab = open_blank_tab()
   tab.store(:local, "parade-on-the-seal", json.encode(saved))
   tab.visit("/")
+  tab
+}
+
+// Lapis no. 5, with these presses of six figures, and four sketches.
+pub fn lapis_with_sketches(firsts: Str) -> Collection {
+  label = Label { exhibit: :lapis, number: 5 }
+  var saved = Collection()
+  for letters in [
+    "kdgkkkdggggdgdgddg", "ggggdgddgdgkdgkkkd", "kdkgkkdggggdgdgddg", "kdgkkkdggggdggdddg",
+  ] {
+    for place, figure in spelled(letters) { saved.play(label, :pencil(place, figure)) }
+    saved.play(label, :sketch)
+  }
+
+  for first in spelled(firsts) { saved.play(label, :press(first, 6)) }
+  saved
+}
+
+pub fn with_strips(presses: [(Str, Int)]) -> BrowserTab {
+  tab = open_tab("/")
+  tab.set_frame_rate(10)
+  for (first, length) in presses { make_strip(tab, first, length) }
   tab
 }
 
@@ -61,4 +83,19 @@ pub fn drawn(tab: BrowserTab, parent: Str) -> Text {
   }
 
   letters
+}
+
+// The figures that are drawn for each sketch, by their first letters. Place 1 comes first, so a
+// ring that's written from the king ends with him.
+pub fn rows(tab: BrowserTab) -> List<Text> {
+  [1, 2, 3, 4].map(number => {
+    var letters = ""
+    for column in 1..=tab.count(css("#sketch-{number} .cell")) {
+      name =
+        tab.attribute(css("#sketch-{number} .cell:nth-child({column}) .carving"), "data-figure")
+      letters.add((name else ".").first_bytes(1))
+    }
+
+    letters
+  })
 }

@@ -4,6 +4,7 @@ import storage
 import ./rules/collection { Collection, Label, parse_label }
 import ./rules/exhibits { Exhibit }
 import ./rules/game { Move }
+import ./rules/history { History, Step }
 
 live saved = storage.slot("parade-on-the-seal", Collection())
 pub live progress = @saved.value
@@ -16,15 +17,34 @@ pub live exhibit = @label.exhibit
 pub live current = @progress.game_of(@label)
 pub live strips = @current.seal.strips()
 
-pub fn play(move: Move) {
+var past = History()
+pub live undoable = @past.undoable(@label, @current)
+
+// What the latest move took back, if it was an undo. `count` tells two that are alike apart.
+pub data Undone { label: Label, step: Step, count: Int }
+
+pub var undone: Undone? = none
+
+// Returns whether the move changed a strip, a pencil mark or a sketch.
+pub fn play(move: Move) -> ignorable Bool {
   open_label = @label
-  _ = @saved.change(it => it.play(open_label, move))
+  changed = @saved.change(it => it.play(open_label, move))
+  @past.record(open_label, Step { move, changed })
+  @undone = none
 
   // The button that ended the game goes with it, and on a phone it was far down the page.
   if @current.is_over() {
     Window.focus("finale")
     Window.scroll_into_view("masthead")
   }
+
+  not changed.is_empty()
+}
+
+pub fn undo() {
+  step = @undoable else return
+  count = (@undone?.count else 0) + 1
+  if play(:undo(step.changed)) { @undone = Undone { label: @label, step, count } }
 }
 
 pub fn open_exhibit(chosen: Exhibit) {

@@ -1,31 +1,10 @@
 import test_tabs { BrowserTab, css, open_blank_tab, open_tab }
-import ../player { drawn, is_in_view, make_strip, open_with, pencil_from, pencil_in, sketch }
-import ../rules/collection { Collection, Label }
-import ../rules/spelling { spelled }
+import ../player {
+  drawn, is_in_view, lapis_with_sketches, make_strip, open_with, pencil_from, pencil_in, rows,
+  sketch, with_strips,
+}
 
 with test_tabs
-
-fn with_strips(presses: [(Str, Int)]) -> BrowserTab {
-  tab = open_tab("/")
-  tab.set_frame_rate(10)
-  for (first, length) in presses { make_strip(tab, first, length) }
-  tab
-}
-
-// The figures that are drawn for each sketch, by their first letters. Place 1 comes first, so a
-// ring that's written from the king ends with him.
-fn rows(tab: BrowserTab) -> List<Text> {
-  [1, 2, 3, 4].map(number => {
-    var letters = ""
-    for column in 1..=tab.count(css("#sketch-{number} .cell")) {
-      name =
-        tab.attribute(css("#sketch-{number} .cell:nth-child({column}) .carving"), "data-figure")
-      letters.add((name else ".").first_bytes(1))
-    }
-
-    letters
-  })
-}
 
 // The columns that are marked in a sketch, counted from 1.
 fn marks(tab: BrowserTab, number: Int) -> List<Int> {
@@ -225,21 +204,6 @@ test "the forecast is for the length that's left, and ends with the clay" {
   make_strip(tab, "king", 2)
   expect verdicts(tab) == ["Sketch 1 stands", "Sketch 2 stands"]
   expect tab.texts(css("#sketch-forecast")).join("") == ""
-}
-
-// Lapis no. 5, with these presses of six figures, and four sketches.
-fn lapis_with_sketches(firsts: Str) -> Collection {
-  label = Label { exhibit: :lapis, number: 5 }
-  var saved = Collection()
-  for letters in [
-    "kdgkkkdggggdgdgddg", "ggggdgddgdgkdgkkkd", "kdkgkkdggggdgdgddg", "kdgkkkdggggdggdddg",
-  ] {
-    for place, figure in spelled(letters) { saved.play(label, :pencil(place, figure)) }
-    saved.play(label, :sketch)
-  }
-
-  for first in spelled(firsts) { saved.play(label, :press(first, 6)) }
-  saved
 }
 
 test "four sketches of the largest seal are legible and in line, on a laptop and a phone" {

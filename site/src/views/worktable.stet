@@ -4,6 +4,7 @@ import ../hand
 import ../session
 import ./advice { advise }
 import ./turntable { Turntable }
+import ./undo { UndoButton, UndoLine }
 
 pub view Worktable() {
   live counsel = advise(hand.preview)
@@ -14,11 +15,13 @@ pub view Worktable() {
     <Turntable/>
     <p id="advice" role="status" class.problem={@counsel.is_warning}>{@counsel.text}</p>
     <div class="tools">
+      <UndoButton/>
       <StripTools/>
       <button class="primary" disabled={not @is_ready} on.click={session.play(:roll_out)}>
         "Roll out the parade"
       </button>
     </div>
+    <UndoLine/>
   </section>
 }
 

@@ -1,0 +1,31 @@
+// Taking a move back.
+import ../rules/history { Step }
+import ../session
+import ../words { letter }
+
+pub view UndoButton() {
+  <button id="undo" disabled={session.undoable is none} on.click={session.undo()}>"Undo"</button>
+}
+
+// This isn't a toast, since on a phone those would cover the button.
+pub view UndoLine() {
+  <p id="undone" class="aside" role="status">
+    if session.undone is some(undone) and undone.label == session.label {
+      // A new element makes a screen reader say the same words again.
+      <span key={undone.count}>"Undid {describe(undone.step)}"</span>
+    }
+  </p>
+}
+
+fn describe(step: Step) -> Text {
+  match step.move {
+    :lay(index, _) | :lift(index) => "moving strip {letter(index)}"
+    :pencil(place, figure) => "penciling a {figure.name} into place {place + 1}"
+    :erase(place) => "erasing place {place + 1}"
+    :sketch => "making sketch {step.changed.sketches.keys()[0]}"
+    :rub_out(number) => "rubbing out sketch {number}"
+    :put_back(number) => "putting sketch {number} on the wheel"
+    :take_hint => "moving strip {letter(step.changed.starts.keys()[0])}, but the hint still counts"
+    :press(_, _) | :undo(_) | :roll_out | :give_up => panic("this is never a step")
+  }
+}
