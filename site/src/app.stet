@@ -14,6 +14,7 @@ import ./views/materials { Shading }
 import ./views/notebook { Notebook }
 import ./views/placard { Placard }
 import ./views/tray { Tray }
+import ./views/undo
 import ./views/worktable { Worktable }
 
 // Every move that's saved goes through one function, and no handler gives up without asking.
@@ -27,7 +28,7 @@ claim never uses seal.Seal.press except [game.Game.play, collection.Label.new_ga
 claim never uses game.Game.hint except [game.Game.play, notebook.ask_for_hint]
 
 view Page() {
-  <div class="dark gallery" data-stone={session.exhibit.name}>
+  <div class="dark gallery" data-stone={session.exhibit.name} on.keydown={undo.hear(event)}>
     <Shading/>
     <Masthead/>
     <tabs.Panel id="exhibits" class="exhibit">

@@ -72,6 +72,19 @@ pub fn lift(index: Int) {
   focus(index)
 }
 
+// A strip that has the focus keeps it, even if it goes between the wheel and the tray.
+pub fn undo() {
+  step = session.undoable else return
+  focused = step.changed.starts.keys().first_where(index => has_focus(index))
+  let_go()
+  session.undo()
+  if focused is some(index) { focus(index) }
+}
+
+fn has_focus(index: Int) -> Bool {
+  Window.find("#strip-{index}, #loose-{index}", "id").any(((_, is_focused)) => is_focused)
+}
+
 fn focus(index: Int) {
   select(index)
   Window.focus(if is_laid(index) { "strip-{index}" } else { "loose-{index}" })

@@ -1,6 +1,6 @@
 import math { tau }
 import test_tabs { BrowserTab, css, open_blank_tab, wait }
-import ./player { drawn, make_strip }
+import ./player { drawn, make_strip, pencil_in, with_strips }
 
 with test_tabs
 
@@ -151,4 +151,54 @@ test "going Back in the middle of a drag moves nothing on the other seal" {
   move_to(tab, 3)
   tab.pointer_up()
   expect drawn(tab, "#ring") == "gd....k"
+}
+
+test "a whole drag is one move to undo, and so is each slide after it" {
+  tab = with_strips([("king", 3), ("goat", 3)])
+  tab.hover(css(".loose"))
+  tab.pointer_down()
+  for place in [4, 5, 6, 0, 1] { move_to(tab, place) }
+  tab.pointer_up()
+  for _ in 0..2 { tab.press("right") }
+  expect tab.attribute(css("#strip-1"), "aria-valuenow") == "3"
+
+  for place in ["2", "1"] {
+    tab.press("ctrl+z")
+    expect tab.attribute(css("#strip-1"), "aria-valuenow") == place
+    expect tab.texts(css("#undone")) == ["Undid moving strip B"]
+  }
+
+  tab.press("ctrl+z")
+  expect drawn(tab, "#tray .flat") == "gdg" and drawn(tab, "#ring") == "gd....k"
+  expect tab.texts(css("#undone")) == ["Undid moving strip B"] and tab.is_disabled("Undo")
+}
+
+test "a refused sketch, and a strip that's dropped where it was, aren't moves to undo" {
+  tab = with_strips([("king", 3)])
+  pencil_in(tab, 3, "crane")
+  tab.click("Sketch this ring")
+  expect tab.is_visible("A ring with a gap or a clash can't be sketched.")
+  move_to(tab, 0)
+  tab.pointer_down()
+  move_to(tab, 4)
+  expect drawn(tab, "#ring") == "..ckgd."
+  move_to(tab, 0)
+  tab.pointer_up()
+
+  tab.click("Undo")
+  expect drawn(tab, "#ring") == "gd....k" and tab.is_disabled("Undo")
+}
+
+test "Ctrl+Z in the middle of a drag lets go of the strip, and takes back the move before" {
+  from = each(("#wheel", 0.0, -315.0), (".loose", 20.0, 20.0))
+  tab = with_two_strips()
+  pencil_in(tab, 3, "crane")
+  tab.point_at(css(from.0), from.1, from.2)
+  tab.pointer_down()
+  move_to(tab, 4)
+  expect drawn(tab, "#ring") != "gdc...k"
+  tab.press("ctrl+z")
+  move_to(tab, 3)
+  tab.pointer_up()
+  expect drawn(tab, "#ring") == "gd....k" and tab.is_disabled("Undo")
 }

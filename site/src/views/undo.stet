@@ -1,10 +1,20 @@
 // Taking a move back.
+import widgets/shortcuts
+import ../hand
 import ../rules/history { Step }
 import ../session
 import ../words { letter }
 
+const commands = [shortcuts.Command { id: true, label: "Undo", keys: "mod+z" }]
+
+var listener = shortcuts.Listener()
+
+pub fn hear(event: KeyEvent) {
+  if @listener.press(event, commands) is not none { hand.undo() }
+}
+
 pub view UndoButton() {
-  <button id="undo" disabled={session.undoable is none} on.click={session.undo()}>"Undo"</button>
+  <button id="undo" disabled={session.undoable is none} on.click={hand.undo()}>"Undo"</button>
 }
 
 // This isn't a toast, since on a phone those would cover the button.

@@ -1,4 +1,4 @@
-import test_tabs { BrowserTab, css, open_tab }
+import test_tabs { BrowserTab, css, open_tab, wait }
 import ../player { drawn, make_strip, pencil_from, pencil_in, rows, sketch, with_strips }
 
 with test_tabs
@@ -119,4 +119,94 @@ test "Undo works when nothing can be saved" {
   tab.set_storage_full(true)
   for place in [3, 4] { pencil_in(tab, place, "goat") }
   expect undo(tab) == "Undid penciling a goat into place 4" and drawn(tab, "#ring") == "..g...."
+}
+
+test "Ctrl+Z and Cmd+Z undo, with the focus anywhere or nowhere, and the keys for Redo don't" {
+  key = each("ctrl+z", "meta+z")
+  tab = open_tab("/")
+  for place in 1..=4 { pencil_in(tab, place, "goat") }
+  for other in ["z", "ctrl+shift+z", "meta+shift+z", "ctrl+y"] { tab.press(other) }
+  expect drawn(tab, "#ring") == "gggg..."
+
+  tab.press(key)
+  tab.press_in("How to play", key)
+  tab.click(css("h1"))
+  tab.press(key)
+  expect drawn(tab, "#ring") == "g......" and line(tab) == "Undid penciling a goat into place 2"
+}
+
+test "twenty slides are taken back, but not while the guide is open" {
+  tab = with_strips([("king", 3)])
+  tab.focus(css("#strip-0"))
+  for _ in 0..20 { tab.click("Slide clockwise") }
+  tab.click("How to play")
+  tab.press("ctrl+z")
+  tab.click("Back to the clay")
+  expect start(tab, 0) == 6 and line(tab) == ""
+
+  for left in reverse 0..20 {
+    expect undo(tab) == "Undid moving strip A" and start(tab, 0) == (6 + left) % 7 + 1
+  }
+
+  expect drawn(tab, "#ring") == "gd....k" and tab.is_disabled("Undo")
+}
+
+test "Ctrl+Z does nothing in any dialog, even from a toast that's over it or has just gone" {
+  opener = each("How to play", "Give up", "Place 1: empty")
+  tab = open_tab("/")
+  pencil_in(tab, 3, "goat")
+  tab.click("Sketch this ring")
+  tab.press_in(opener, "enter")
+  tab.press("ctrl+z")
+  tab.press_in("Dismiss", "ctrl+z")
+  tab.click("Dismiss")
+  wait(1s)
+  tab.press("ctrl+z")
+  expect tab.count(css("dialog[open]")) == 1 and tab.count(css(".penciled")) == 1
+  tab.press("escape")
+  tab.press("ctrl+z")
+  expect tab.count(css(".penciled")) == 0
+}
+
+test "another game has nothing to undo, and the first keeps its marks" {
+  tab = open_tab("/")
+  for place in [3, 4] { pencil_in(tab, place, "goat") }
+  tab.click("Undo")
+  tab.click("The Drummer's Seal, 0 of 3 stars")
+  saved = tab.stored(:local, "parade-on-the-seal")
+  tab.press("ctrl+z")
+  expect tab.is_disabled("Undo") and line(tab) == ""
+  expect tab.stored(:local, "parade-on-the-seal") == saved
+
+  pencil_in(tab, 3, "goat")
+  for _ in 0..2 { tab.press("ctrl+z") }
+  expect drawn(tab, "#ring") == ".........."
+  tab.click("The Goatherd's Seal, 0 of 3 stars")
+  expect drawn(tab, "#ring") == "..g...."
+  expect undo(tab) == "Undid penciling a goat into place 3"
+}
+
+test "Ctrl+Z doesn't reopen a game that's over" {
+  tab = open_tab("/")
+  pencil_from(tab, 1, "kgdgcdg")
+  tab.click("Roll out the parade")
+  saved = tab.stored(:local, "parade-on-the-seal")
+  tab.press("ctrl+z")
+  expect tab.is_visible("The parade walks again") and not tab.is_visible("Undo")
+  expect tab.stored(:local, "parade-on-the-seal") == saved
+}
+
+test "the focus follows a strip that Ctrl+Z moves, and otherwise stays where it was" {
+  tab = with_strips([("king", 3), ("goat", 3)])
+  tab.press_in(strip_b, "enter")
+  tab.press("delete")
+  tab.press("ctrl+z")
+  expect tab.is_focused(css("#strip-1"))
+  tab.press("ctrl+z")
+  expect tab.is_focused(css("#loose-1"))
+
+  for key in ["enter", "right", "delete"] { tab.press(key) }
+  tab.press_in("Undo", "enter")
+  tab.press("ctrl+z")
+  expect tab.is_focused("Undo") and start(tab, 1) == 3
 }
