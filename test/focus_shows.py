@@ -113,7 +113,7 @@ with open_page() as tab:
     selector = "button:enabled:not([tabindex='-1']), [tabindex='0']"
     controls = f"[...document.querySelectorAll({selector!r})]"
     names = tab.run(f"{controls}.map(control => control.ariaLabel ?? control.textContent)")
-    assert len(names) >= 23, names
+    assert len(names) >= 24, names
     hidden = [name for at, name in enumerate(names) if not tab.focus_shows(f"{controls}[{at}]")]
     if hidden:
         sys.exit(f"The focus doesn't show on: {'; '.join(hidden)}")

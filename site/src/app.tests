@@ -106,6 +106,7 @@ test "the guide opens, and closes again" {
   tab = open_tab("/")
   tab.click("How to play")
   expect tab.is_visible("How to read a seal") and tab.has_text(css("dialog"), "Sketch the rivals.")
+  expect tab.has_text(css("dialog"), "Undo a slip.")
   tab.click("Back to the clay")
   expect not tab.is_visible("How to read a seal")
 }

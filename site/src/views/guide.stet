@@ -37,6 +37,13 @@ pub view Guide(on.close) {
       "will, may or can't tell them apart. You can put one back on the wheel, or rub it out. "
       "Sketches are free, but the last one standing may still be wrong."
     </p>
+    <p>
+      <strong>"Undo a slip. "</strong>
+      "Undo, or "
+      <KeyCaps keys="mod+z"/>
+      ", takes back your moves of strips, pencil marks and sketches, one at a time. "
+      "It's free, but it can't take back a press, a wrong try or the cost of a hint."
+    </p>
     <p class="aside">
       <KeyCaps keys="enter"/>
       " lays a strip, "

@@ -1,4 +1,4 @@
-#wheel { display: block; width: min(100%, max(100dvh - 11.8rem, 24rem)); aspect-ratio: 1; user-select: none; -webkit-user-select: none; }
+#wheel { display: block; width: min(100%, max(100dvh - 12.8rem, 24rem)); aspect-ratio: 1; user-select: none; -webkit-user-select: none; }
 .zoom { transition: scale 0.3s; }
 
 .platter { fill: #33261d; stroke: #62492f; stroke-width: 4; }

@@ -1,5 +1,8 @@
 import test_tabs { BrowserTab, css, open_tab, wait }
-import ../player { drawn, make_strip, pencil_from, pencil_in, rows, sketch, with_strips }
+import ../player {
+  drawn, is_in_view, lapis_with_sketches, make_strip, open_with, pencil_from, pencil_in, rows,
+  sketch, with_strips,
+}
 
 with test_tabs
 
@@ -209,4 +212,30 @@ test "the focus follows a strip that Ctrl+Z moves, and otherwise stays where it 
   tab.press_in("Undo", "enter")
   tab.press("ctrl+z")
   expect tab.is_focused("Undo") and start(tab, 1) == 3
+}
+
+test "Undo and its line overlap nothing on the largest seal, and a laptop shows them with the wheel" {
+  set_time_limit(120s)
+  (width, height) = each((1366, 650), (1280, 800), (390, 800))
+  tab = open_with(lapis_with_sketches("kkkkg"))
+  tab.resize(width, height)
+  tab.press_in(css("#strip-0"), "right")
+  tab.click("Hint")
+  wait(10s)
+
+  // This is the longest line, and the button stays under the pointer when it appears. On a phone
+  // the tray grows above it, and the browser makes up for that to the nearest pixel.
+  tab.hover("Undo")
+  button = tab.bounding_box("Undo")
+  expect undo(tab).ends_with("but the hint still counts")
+  expect tab.bounding_box("Undo").x == button.x
+  expect (tab.bounding_box("Undo").y - button.y).abs() < 1.0
+  expect not tab.overflows_horizontally(css("html"))
+  parts = tab.bounding_boxes(css(".panel, .placard, #wheel, #advice, .tools button, #undone"))
+  for at, part in parts { expect not parts[..at].any(other => other.overlaps(part)) }
+
+  if width > 390 {
+    tab.focus("How to play")
+    for part in ["#wheel", "#undo", "#undone"] { expect is_in_view(tab, css(part), width, height) }
+  }
 }

@@ -1,4 +1,4 @@
-.worktable { display: grid; gap: 0.5rem; justify-items: center; }
+.worktable { display: grid; gap: 0.3rem; justify-items: center; }
 #advice { display: grid; align-items: center; min-height: 2.6rem; line-height: 1.3; text-align: center; color: var(--shell); }
 #advice.problem { color: var(--alarm); }
 .tools { display: flex; flex-wrap: wrap; gap: 0.4rem; justify-content: center; }
