@@ -21,6 +21,14 @@ pub fn between<T: Copy + Equal>(
   now: Map<Int, T>,
   end: Size,
 ) -> Map<Int, Change<T>> {
+  claim every key: Int {
+    if 0 <= key < end and was.get(key) != now.get(key) {
+      result.get(key) is some(change) and change.was == was.get(key) and change.now == now.get(key)
+    } else {
+      not result.has(key)
+    }
+  }
+
   var changed = Map<Int, Change<T>>()
   for key in 0..end {
     if was.get(key) != now.get(key) {
@@ -37,6 +45,13 @@ pub fn are_intact<T: Equal>(changed: Map<Int, Change<T>>, current: Map<Int, T>) 
 }
 
 pub fn revert<T: Copy + Owned>(changed: Map<Int, Change<T>>, edit current: Map<Int, T>) {
+  claim every key: Int {
+    identical(
+      current.get(key),
+      if changed.get(key) is some(change) { change.was } else { (old current).get(key) },
+    )
+  }
+
   for key, change in changed {
     if change.was is some(value) { current[key] = value } else { _ = current.swap_remove(key) }
   }

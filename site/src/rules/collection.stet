@@ -103,6 +103,7 @@ pub fn Collection.play(edit self, label: Label, move: Move) -> ignorable Changes
     is_fair_press(was.seal, @game_of(label).seal, first, length)
   }
 
+  claim identical(result, @game_of(label).changes_since(was))
   claim @latest() == label
   claim keeps_the_others(old self, self, label)
 

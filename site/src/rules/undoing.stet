@@ -34,3 +34,76 @@ fn Game.undo(edit self, changed: Changes) {
   changes.revert(changed.pencil, edit @pencil)
   changes.revert(changed.sketches, edit @sketches)
 }
+
+// Two games have a strip in the same place, the same pencil mark, or the same sketch.
+spec fn same_strip(one: Game, other: Game, index: Int) -> Bool {
+  one.starts.get(index) == other.starts.get(index)
+}
+
+spec fn same_mark(one: Game, other: Game, place: Int) -> Bool {
+  one.pencil.get(place) == other.pencil.get(place)
+}
+
+spec fn same_sketch(one: Game, other: Game, number: Int) -> Bool {
+  one.sketches.get(number) == other.sketches.get(number)
+}
+
+// `undone` is `later`, except that whatever differs between `was` and `now` is as in `was`.
+pub spec fn is_put_back(was: Game, now: Game, later: Game, undone: Game) -> Bool {
+  (every index in 0..later.seal.impressions.size {
+    is_moved = index < was.seal.impressions.size and not same_strip(was, now, index)
+    same_strip(undone, if is_moved { was } else { later }, index)
+  })
+    and (every place in 0..was.seal.parade.size {
+      same_mark(undone, if same_mark(was, now, place) { later } else { was }, place)
+    })
+    and every number: Int {
+      same_sketch(undone, if same_sketch(was, now, number) { later } else { was }, number)
+    }
+}
+
+// A move took `was` to `now`, and anything may have happened between that and `later`. Undo puts
+// back all that the move changed, and disturbs nothing else.
+pub proof fn undo_puts_back_just_what_changed(was: Game, now: Game, later: Game) {
+  claim if now.changes_since(was) returns changed
+      and later.can_undo(changed)
+      and later.after(:undo(changed)) returns undone {
+    is_put_back(was, now, later, undone)
+  }
+}
+
+// Undo only overwrites what the move itself left, so it never costs the player any later work.
+pub proof fn undo_loses_no_later_work(was: Game, now: Game, later: Game, key: Int) {
+  claim if now.changes_since(was) returns changed and later.after(:undo(changed)) returns undone {
+    (same_strip(later, now, key) or same_strip(undone, later, key))
+      and (same_mark(later, now, key) or same_mark(undone, later, key))
+      and (same_sketch(later, now, key) or same_sketch(undone, later, key))
+  }
+}
+
+// There's nothing to undo just when every strip, pencil mark and sketch is as it was.
+pub proof fn a_move_is_a_change(was: Game, now: Game) {
+  claim if now.changes_since(was) returns changed {
+    changed.is_empty()
+      == ((every index in 0..was.seal.impressions.size { same_strip(was, now, index) })
+        and (every place in 0..was.seal.parade.size { same_mark(was, now, place) })
+        and every number: Int { same_sketch(was, now, number) })
+  }
+}
+
+// No sketch is a rotation of another.
+pub spec fn has_no_twins(played: Game) -> Bool {
+  every one, sketch in played.sketches {
+    every other, twin in played.sketches { one == other or not ring.is_recut(sketch, twin) }
+  }
+}
+
+// Unless it ends the game, a move that has just been made can be taken back.
+pub proof fn the_last_move_can_be_undone(was: Game, move: Move) {
+  require has_no_twins(was) and move is not :undo(_)
+  claim if was.after(move) returns now
+      and not now.is_over()
+      and now.changes_since(was) returns changed {
+    now.can_undo(changed)
+  }
+}
