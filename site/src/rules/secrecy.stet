@@ -84,15 +84,11 @@ pub proof fn undoing_tells_nothing(one: Game, other: Game, changed: Changes) {
       and other.after(:undo(changed)) returns other_next {
     look_alike(one_next, other_next)
   }
-
-  views_learn_nothing(one, other, 0, [])
 }
 
 pub proof fn changes_tell_nothing(one: Game, other: Game, one_next: Game, other_next: Game) {
   require look_alike(one, other) and look_alike(one_next, other_next)
   claim one_next.changes_since(one) == other_next.changes_since(other)
-
-  views_learn_nothing(one, other, 0, [])
 }
 
 pub proof fn a_verdict_tells_only_right_or_wrong(one: Game, other: Game) {
