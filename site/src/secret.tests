@@ -78,7 +78,10 @@ test "two parades that give the same strips look the same until the game ends" {
   in_step(one, other, tab => tab.click("Sketch this ring"))
   in_step(one, other, tab => fill_gaps(tab, "cdgg"))
   in_step(one, other, tab => tab.click("Sketch this ring"))
-  in_step(one, other, tab => tab.click("Put on the wheel: sketch 1"))
+  for label in ["Put on the wheel: sketch 1", "Undo", "Put on the wheel: sketch 1"] {
+    in_step(one, other, tab => tab.click(label))
+  }
+
   expect drawn(one, "#ring") == "gdgcdgk" and one.has_text(css("#sketch-forecast"), "This press")
   expect outline(one, "main") == outline(other, "main")
 
