@@ -1,4 +1,4 @@
-import test_tabs { BrowserTab, css, open_tab, wait }
+import test_tabs { BrowserTab, css, open_blank_tab, open_tab, wait }
 import ../player {
   drawn, is_in_view, lapis_with_sketches, make_strip, open_with, pencil_from, pencil_in, rows,
   sketch, with_strips,
@@ -238,4 +238,62 @@ test "Undo and its line overlap nothing on the largest seal, and a laptop shows 
     tab.focus("How to play")
     for part in ["#wheel", "#undo", "#undone"] { expect is_in_view(tab, css(part), width, height) }
   }
+}
+
+fn touch_screen(width: Int, height: Int) -> BrowserTab {
+  tab = open_blank_tab()
+  tab.add_touch_screen()
+  tab.resize(width, height)
+  tab.set_frame_rate(10)
+  tab
+}
+
+// Scrolls until Undo's top is this far down the window, or as near to that as the page allows.
+fn scroll_undo_to(tab: BrowserTab, y: F64) {
+  tab.scroll_by(css("#advice"), 0.0, 1.0)
+  tab.scroll_by(css("#advice"), 0.0, tab.bounding_box("Undo").y - y)
+  wait(1s)
+}
+
+// Taps the spot where Undo's middle is now, again and again, whatever comes to be there.
+fn keep_tapping(tab: BrowserTab, times: Int) {
+  button = tab.bounding_box("Undo")
+  (x, y) = (button.x + button.width / 2.0, button.y + button.height / 2.0)
+  for _ in 0..times {
+    whole = tab.bounding_box(css("body"))
+    tab.finger_down(css("body"), x - whole.x, y - whole.y)
+    tab.finger_up()
+    wait(600ms)
+  }
+}
+
+test "a second tap on Undo doesn't roll out the parade when the tray shrinks" {
+  set_time_limit(120s)
+  tab = touch_screen(390, 800)
+  tab.visit("/")
+  for first in ["king", "goat", "goat", "goat"] { make_strip(tab, first, 3) }
+  tab.tap(css("#loose-1"))
+  pencil_in(tab, 6, "crane")
+  expect drawn(tab, "#ring") == "gdgdgck"
+  tab.tap("Return to the tray")
+
+  scroll_undo_to(tab, 740.0)
+  keep_tapping(tab, 2)
+  expect tab.texts(css(".missed")) == ["Use 9 clay or less (missed)"]
+  expect drawn(tab, "#ring") == "gdgdg.k"
+}
+
+test "a third tap on Undo doesn't miss when the tray grows" {
+  set_time_limit(120s)
+  tab = touch_screen(390, 800)
+  tab.visit("/?seal=lapis-5")
+  for first in ["king", "goat", "drummer", "goat"] { make_strip(tab, first, 6) }
+  for index in 1..=3 {
+    wait(1s)
+    tab.tap(css("#loose-{index}"))
+  }
+
+  scroll_undo_to(tab, 740.0)
+  keep_tapping(tab, 3)
+  expect [1, 2, 3].all(index => start(tab, index) is none)
 }
