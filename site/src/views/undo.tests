@@ -1,3 +1,4 @@
+import json
 import test_tabs { BrowserTab, css, open_blank_tab, open_tab, wait }
 import ../player {
   drawn, is_in_view, lapis_with_sketches, make_strip, open_with, pencil_from, pencil_in, rows,
@@ -296,4 +297,35 @@ test "a third tap on Undo doesn't miss when the tray grows" {
   scroll_undo_to(tab, 740.0)
   keep_tapping(tab, 3)
   expect [1, 2, 3].all(index => start(tab, index) is none)
+}
+
+test "Undo stays under the finger through every kind of move, in each layout, however it's scrolled" {
+  set_time_limit(5m)
+  (width, height) = each((320, 640), (390, 800), (800, 1100), (1280, 800), (1700, 1300))
+  tab = touch_screen(width, height)
+  tab.store(:local, "parade-on-the-seal", json.encode(lapis_with_sketches("kkkkg")))
+  tab.visit("/")
+
+  // Between them, these resize the tray, the advice, the forecast, the notebook and the wheel.
+  for index in 1..=4 { tab.press_in(css("#loose-{index}"), "enter") }
+  tab.press("right")
+  tab.press_in("Hint", "enter")
+  tab.press_in("Put on the wheel: sketch 1", "enter")
+  for number in 1..=4 { tab.press_in("Rub out sketch {number}", "enter") }
+  tab.press_in("Sketch this ring", "enter")
+  tab.press_in(css("#strip-0"), "delete")
+  pencil_in(tab, 1, "goat")
+  wait(10s)
+
+  // Where the page is too short for these, it's at one end, and can't scroll any further.
+  scroll_undo_to(tab, each(5.0, F64(height) - 45.0))
+  button = tab.bounding_box("Undo")
+  for _ in 0..14 {
+    expect tab.is_enabled("Undo")
+    keep_tapping(tab, 1)
+    now = tab.bounding_box("Undo")
+    expect (now.x - button.x).abs() < 1.0 and (now.y - button.y).abs() < 1.0
+  }
+
+  expect tab.is_disabled("Undo") and not tab.overflows_horizontally(css("html"))
 }
