@@ -2,6 +2,7 @@
   display: grid;
   grid-template-columns: minmax(0, 1fr);
   gap: 1rem;
+  align-content: start;
   max-width: 92rem;
   margin: auto;
   padding: 0.8rem clamp(0.6rem, 2vw, 1.25rem) 1rem;

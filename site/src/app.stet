@@ -28,7 +28,12 @@ claim never uses seal.Seal.press except [game.Game.play, collection.Label.new_ga
 claim never uses game.Game.hint except [game.Game.play, notebook.ask_for_hint]
 
 view Page() {
-  <div class="dark gallery" data-stone={session.exhibit.name} on.keydown={undo.hear(event)}>
+  <div
+    class="dark gallery"
+    data-stone={session.exhibit.name}
+    style.min-height="calc(100dvh + {undo.hold.scroll}px)"
+    on.keydown={undo.hear(event)}
+  >
     <Shading/>
     <Masthead/>
     <tabs.Panel id="exhibits" class="exhibit">
@@ -48,7 +53,7 @@ view Workroom() {
   <main class="workroom">
     <div class="label"><Placard/></div>
     <div class="supplies"><Bench/><Tray/></div>
-    <div class="table"><Worktable/></div>
+    <div class="table" style.padding-top="{undo.hold.padding}px"><Worktable/></div>
     <div class="notes"><Notebook/></div>
   </main>
 }

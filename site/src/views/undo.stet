@@ -1,4 +1,6 @@
 // Taking a move back.
+import browser
+import page
 import widgets/shortcuts
 import ../hand
 import ../rules/history { Step }
@@ -13,8 +15,35 @@ pub fn hear(event: KeyEvent) {
   if @listener.press(event, commands) is not none { hand.undo() }
 }
 
+// What keeps Undo in its place, in pixels. The page stays long enough to scroll this far, and
+// padding above the wheel makes up what scrolling can't.
+pub data Hold { scroll: F64 = 0.0, padding: F64 = 0.0 }
+
+pub var hold = Hold {}
+
+task let_the_page_settle {
+  run while session.undone?.label != session.label
+
+  @hold = Hold {}
+}
+
+// An undo can resize much of the page, and the next tap has to find the button where it was.
+action undo_in_place() {
+  queue if running
+
+  was = page.rect("#undo") else return
+  hand.undo()
+  await next_draw()
+  now = page.rect("#undo") else return
+  wanted = window.scroll_y + now.y - was.y - @hold.padding
+  scroll = max(wanted.ceil(), 0.0)
+  @hold = Hold { scroll, padding: scroll - wanted }
+  await next_draw()
+  window.scroll_to(top: scroll, behavior: :instant)
+}
+
 pub view UndoButton() {
-  <button id="undo" disabled={session.undoable is none} on.click={hand.undo()}>"Undo"</button>
+  <button id="undo" disabled={session.undoable is none} on.click={undo_in_place()}>"Undo"</button>
 }
 
 // This isn't a toast, since on a phone those would cover the button.
