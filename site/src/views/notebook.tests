@@ -1,5 +1,5 @@
 import test_tabs { css, open_tab, wait }
-import ../player { drawn, make_strip, open_with, pencil_and_roll_out, pencil_in }
+import ../player { drawn, make_strip, open_with, pencil_and_roll_out, pencil_from, pencil_in }
 import ../rules/collection { Collection, Label }
 import ../rules/ring
 import ../rules/spelling { spelled }
@@ -94,6 +94,23 @@ test "a hint lays a strip where it belongs, or else suggests a press" {
   expect tab.texts(css(".missed")) == ["First try, with no hint (missed)"]
   tab.click("Hint")
   expect tab.is_visible("The curator would start the next strip from a goat.")
+}
+
+test "a wrong pencil mark under a strip doesn't make a hint spoil the ring" {
+  tab = open_tab("/")
+  pencil_in(tab, 1, "crane")
+  make_strip(tab, "drummer", 2)
+  make_strip(tab, "king", 3)
+  pencil_from(tab, 2, "kgd")
+  expect drawn(tab, "#ring") == "gkgd..d"
+  for _ in 0..4 {
+    tab.click("Hint")
+    expect drawn(tab, "#ring") == "gkgd..d" and tab.count(css(".clash, .loose")) == 0
+  }
+
+  // The mark is still there.
+  tab.press_in(css("#strip-0"), "delete")
+  expect drawn(tab, "#ring") == "ckgd..."
 }
 
 test "a hint doesn't say to roll out the ring that has just been refused" {
