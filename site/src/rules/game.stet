@@ -247,6 +247,26 @@ fn Game.take_hint(edit self) {
   if @hint() is :slide(slide) { @starts[slide.index] = slide.start }
 }
 
+// The ring as the player sees it has no clash, and each of its figures is where one rotation of the
+// parade has it. A pencil mark that's under a strip plays no part.
+pub spec fn Game.is_right_so_far(self) -> Bool {
+  size = @seal.parade.size
+  any cut in 0..size {
+    every place in 0..size {
+      every figure: Figure {
+        if @lies_over(place, figure) or @has_put(place, figure) {
+          figure == @seal.parade[(cut + place) % size]
+        }
+      }
+    }
+  }
+}
+
+pub proof fn a_hint_keeps_the_ring_right(was: Game) {
+  require was.is_right_so_far()
+  claim if was.after(:take_hint) returns now { now.is_right_so_far() }
+}
+
 fn Game.roll_out(edit self) {
   answer = @answer() else return
   if ring.is_rotation(answer, @seal.parade) {

@@ -82,6 +82,13 @@ test "hints put no wrong figure on a wheel that had none" (exhibit: Exhibit, see
     if seed % 2 == 0 or rng.chance(0.4) { sound.play(:pencil(place, figure)) }
   }
 
+  // Anything at all may have been penciled where a strip now lies.
+  if each(false, true) {
+    for place, reading in sound.readings() {
+      if reading is :shown(_) { sound.play(:pencil(place, intended[rng.below(size)])) }
+    }
+  }
+
   for _ in 0..4 {
     sound.play(:take_hint)
     readings = sound.readings()
@@ -89,6 +96,9 @@ test "hints put no wrong figure on a wheel that had none" (exhibit: Exhibit, see
       ring.places(size).all(at => readings[at] == :blank or readings[at].figure() == right[at])
     })
   }
+
+  // The hints don't stay safe by doing nothing.
+  expect sound.hint() == :ring_wins or sound.laid().size == sound.seal.strips().size
 }
 
 // Once the strips agree with the pencil marks, the hints may change to that rotation, but only
