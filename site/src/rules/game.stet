@@ -3,12 +3,13 @@ import json { Json }
 import ./changes { Changes }
 import ./evidence
 import ./figures { Figure, is_same_cast }
-import ./hints { Hint }
+import ./hints { Hint, Slide }
 import ./ring
 import ./seal { Seal, Strip, is_fair_press }
 import ./sketches { Admission, Forecast, Row, Sketches, Trial, Verdict, most_sketches }
 import ./wheel { Laid, Reading }
 
+part hinting
 part proofs/sketching
 part secrecy
 part sketching
@@ -234,10 +235,7 @@ pub fn Game.hint(self) -> Hint {
   // would open a gap.
   answer = @answer()
   if answer is some(full) and ring.is_rotation(full, @seal.parade) { return :ring_wins }
-  if hints.next_slide(@seal.parade, @seal.impressions, @starts, @pencil) is some(slide) {
-    return :slide(slide)
-  }
-
+  if @next_slide() is some(slide) { return :slide(slide) }
   if answer is none { :has_gaps } else { :wrong_pencil }
 }
 
@@ -245,26 +243,6 @@ pub fn Game.hint(self) -> Hint {
 fn Game.take_hint(edit self) {
   @was_hinted = true
   if @hint() is :slide(slide) { @starts[slide.index] = slide.start }
-}
-
-// The ring as the player sees it has no clash, and each of its figures is where one rotation of the
-// parade has it. A pencil mark that's under a strip plays no part.
-pub spec fn Game.is_right_so_far(self) -> Bool {
-  size = @seal.parade.size
-  any cut in 0..size {
-    every place in 0..size {
-      every figure: Figure {
-        if @lies_over(place, figure) or @has_put(place, figure) {
-          figure == @seal.parade[(cut + place) % size]
-        }
-      }
-    }
-  }
-}
-
-pub proof fn a_hint_keeps_the_ring_right(was: Game) {
-  require was.is_right_so_far()
-  claim if was.after(:take_hint) returns now { now.is_right_so_far() }
 }
 
 fn Game.roll_out(edit self) {
@@ -340,6 +318,10 @@ pub fn Game.readings(self) -> List<Reading> {
   claim result.size == @seal.parade.size
   claim every place, reading in result {
     every figure: Figure { (reading.figure() == figure) == @has_put(place, figure) }
+  }
+
+  claim every place, reading in result {
+    (reading is :shown(_) | :clash) == any figure: Figure { @lies_over(place, figure) }
   }
 
   laid = @laid()

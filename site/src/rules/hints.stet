@@ -2,37 +2,40 @@
 import ./figures { Figure }
 import ./ring
 import ./seal { Impression }
+import ./wheel { Reading }
 
 pub data Slide { index: Int, start: Int }
 
-// The last two mean that every strip is in place.
+// The last two mean that every strip is on the wheel, and reads rightly where it lies.
 pub type Hint = ring_wins | slide(Slide) | wrong_pencil | has_gaps
 
-// `starts` says where each laid strip is, by its index. Any rotation is right, so the hint goes by
-// one that the whole wheel agrees with, if there is one, and then by how few strips have to move.
-pub fn next_slide(
+// Of these turns of the parade, the one for which the fewest strips have to move. `starts` says
+// where each laid strip is, by its index.
+pub fn nearest_turn(
+  turns: [Int],
   parade: [Figure],
   impressions: [Impression],
   starts: Map<Int, Int>,
-  pencil: Map<Int, Figure>,
-) -> Slide? {
-  size = parade.size
-  best = try ring.places(size).min_by(turn => {
-    slips = count_slips(ring.run(parade, size - turn, size), impressions, starts, pencil)
-    (slips > 0, corrections(impressions, starts, size, turn).size, slips)
-  })
+  readings: [Reading],
+) -> Int? {
+  claim if result is some(turn) { turns.has(turn) }
 
-  corrections(impressions, starts, size, best).first()
+  size = parade.size
+  turns.min_by(turn => {
+    slips = count_slips(ring.run(parade, size - turn, size), impressions, starts, readings)
+    (corrections(impressions, starts, size, turn).size, slips)
+  })
 }
 
-// How many strips and pencil marks disagree with this ring.
+// How many strips, and pencil marks that are in view, disagree with this ring.
 fn count_slips(
   right: [Figure],
   impressions: [Impression],
   starts: Map<Int, Int>,
-  pencil: Map<Int, Figure>,
+  readings: [Reading],
 ) -> Int {
-  var slips = pencil.count((place, figure) => right.get(place) != figure)
+  var slips = ring.places(right.size)
+    .count(place => readings[place] is :penciled(figure) and figure != right[place])
   for index, made in impressions {
     start = starts.get(index) else continue
     if made.strip.figures != ring.run(right, start, made.strip.figures.size) { slips += 1 }
@@ -44,7 +47,7 @@ fn count_slips(
 // The moves that would put every strip right, if the parade were turned by `turn` places. Strips
 // that look the same may take each other's places, but only within a round, or two of one round
 // could end up at the same place.
-fn corrections(
+pub fn corrections(
   impressions: [Impression],
   starts: Map<Int, Int>,
   size: Size,

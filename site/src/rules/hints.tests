@@ -1,27 +1,34 @@
 import random
 import ./exhibits { Exhibit }
 import ./game { Game, Move }
-import ./seal { Strip }
 import ./spelling { spelled }
 import ./wheel
 
-fn made(start: Size, letters: Str) -> Impression {
-  Impression { start, strip: Strip { figures: spelled(letters), round: 0 } }
-}
+// The first seal, with a strip of two from each of these figures, laid at these places.
+fn with_pairs(firsts: Str, starts: [Int]) -> Game {
+  var played = Game(Exhibit.limestone.carve(1))
+  for index, first in spelled(firsts) {
+    for move in [Move.press(first, 2), :lay(index, starts[index])] { played.play(move) }
+  }
 
-fn laid_at(starts: [Int]) -> Map<Int, Int> {
-  Map.of(ring.places(starts.size), index => (index, starts[index]))
+  played
 }
 
 test "the odd strip out is moved, even if it's the first" {
-  impressions = [made(0, "kg"), made(2, "dg"), made(4, "cd")]
-  expect next_slide(spelled("kgdgcdg"), impressions, laid_at([0, 5, 0]), Map())
-    == Slide { index: 0, start: 3 }
+  expect with_pairs("kdc", [0, 5, 0]).hint() == :slide(Slide { index: 0, start: 3 })
 }
 
 test "twins in each other's places need no hint" {
-  impressions = [made(0, "kg"), made(2, "dg"), made(5, "dg")]
-  expect next_slide(spelled("kgdgcdg"), impressions, laid_at([0, 5, 2]), Map()) is none
+  expect with_pairs("kdd", [0, 5, 2]).hint() == :has_gaps
+}
+
+test "a strip that reads rightly is moved to where it was pressed, unless that uncovers a wrong mark" {
+  // The drummer's strip was pressed at place 2, and reads just as well at 5.
+  (mark, said) =
+    each((Figure.goat, Hint.slide(Slide { index: 2, start: 2 })), (Figure.king, Hint.has_gaps))
+  var played = with_pairs("kcd", [0, 4, 5])
+  played.play(:pencil(6, mark))
+  expect played.hint() == said
 }
 
 test "a hint doesn't lay two strips of one round at the same place" {
