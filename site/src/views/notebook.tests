@@ -1,4 +1,4 @@
-import test_tabs { css, open_tab, wait }
+import test_tabs { BrowserTab, css, open_tab, wait }
 import ../player { drawn, make_strip, open_with, pencil_and_roll_out, pencil_from, pencil_in }
 import ../rules/collection { Collection, Label }
 import ../rules/ring
@@ -94,6 +94,39 @@ test "a hint lays a strip where it belongs, or else suggests a press" {
   expect tab.texts(css(".missed")) == ["First try, with no hint (missed)"]
   tab.click("Hint")
   expect tab.is_visible("The curator would start the next strip from a goat.")
+}
+
+// Takes the hints that lay each strip, and one more, and returns what that one says.
+fn suggestion_after(tab: BrowserTab, presses: [(Str, Int)]) -> Text {
+  for (first, length) in presses { make_strip(tab, first, length) }
+  for _ in 1..presses.size { tab.click("Hint") }
+  wait(10s)
+  tab.click("Hint")
+  tab.texts(css(".toast")).join("").replace(" ×", "")
+}
+
+test "with two parades left, the suggested press settles it" {
+  tab = open_tab("/")
+  said = suggestion_after(tab, [("crane", 2), ("drummer", 3), ("king", 2)])
+  expect tab.texts(css("#fitting")) == ["2"]
+
+  // A king, a drummer or a crane would do, and the strips say least about the drummers.
+  expect said == "The curator would press 3 figures from a drummer."
+  make_strip(tab, "drummer", 3)
+  expect tab.texts(css("#fitting")) == ["1"]
+}
+
+test "a hint suggests the press that leaves the lowest count at worst" {
+  (presses, count, first) = each(
+    ([("king", 3), ("crane", 3)].list(), "2", "drummer"),
+    ([("king", 2), ("crane", 3)].list(), "6", "king"),
+    ([("king", 3)].list(), "12", "crane"),
+    ([("king", 2)].list(), "Many", "crane"),
+  )
+
+  tab = open_tab("/")
+  expect suggestion_after(tab, presses) == "The curator would press 3 figures from a {first}."
+  expect tab.texts(css("#fitting")) == [count]
 }
 
 test "a wrong pencil mark under a strip doesn't make a hint spoil the ring" {
