@@ -1,7 +1,7 @@
 // The curator is a plain, fair player, who chooses from the cast and the strips alone.
 import ./evidence
 import ./figures { Figure, how_many, kinds }
-import ./seal { Seal, Strip, is_same_stone, unspent }
+import ./seal { Seal, Strip, is_same_stone, shortest, unspent }
 
 // The figure whose followers the strips say least about.
 pub fn next_start(cast: [Figure], strips: [Strip]) -> Figure? {
@@ -12,6 +12,18 @@ pub fn next_start(cast: [Figure], strips: [Strip]) -> Figure? {
     carved = how_many(cast, kind)
     (how_many(starts, kind) / carved, 100 * how_many(followed, kind) / carved, carved)
   })
+}
+
+pub data Press { first: Figure, length: Size }
+
+// The press that a hint suggests, or none if there's too little clay.
+pub fn suggestion(cast: [Figure], strips: [Strip], longest: Size, clay: Size) -> Press? {
+  claim (result is none) == (cast.is_empty() or min(longest, clay) < shortest)
+  claim if result is some(press) { cast.has(press.first) and press.length == min(longest, clay) }
+
+  length = min(longest, clay)
+  if length < shortest { return none }
+  Press { first: try next_start(cast, strips), length }
 }
 
 // The seal after the curator has pressed it, with no more than `allowance` of clay.

@@ -105,11 +105,18 @@ test "a misfit agrees with trying every start, for every order" (seed: u16, pres
 // patient player might, and tries every order of just the figures that are left over.
 type Jigsaw { cast: List<Figure>, limit: Int, solutions: Set<List<Int>> = Set() }
 
-fn count_by_jigsaw(cast: [Figure], strips: [Strip], limit: Int) -> Possibilities {
-  var jigsaw = Jigsaw { cast, limit }
+// This stops once it has more parades than the limit.
+pub fn solve_by_jigsaw(cast: [Figure], strips: [Strip], limit: Int) -> List<List<Figure>> {
+  var jigsaw = Jigsaw { cast, limit }, parades = List<List<Figure>>()
   longest_first = strips.sorted_by(piece => -piece.figures.size)
   jigsaw.lay(List<Figure?>.filled(cast.size, none), longest_first, [])
-  if jigsaw.solutions.size > limit { :many } else { :exactly(jigsaw.solutions.size) }
+  for numbers in jigsaw.solutions { parades.push(numbers.map(number => Figure.all[number])) }
+  parades
+}
+
+fn count_by_jigsaw(cast: [Figure], strips: [Strip], limit: Int) -> Possibilities {
+  count = solve_by_jigsaw(cast, strips, limit).size
+  if count > limit { :many } else { :exactly(count) }
 }
 
 fn Jigsaw.lay(edit self, wheel: [Figure?], strips: [Strip], used: [(Int, Int)]) {

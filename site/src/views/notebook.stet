@@ -83,12 +83,12 @@ fn ask_for_hint(fitting: Possibilities) {
 }
 
 fn suggestion(fitting: Possibilities) -> Text {
-  if fitting == :exactly(1) or session.current.seal.clay_left() < shortest {
-    return "Your strips are all in place. Pencil in the gaps."
+  open = session.current.seal
+  if fitting != :exactly(1) and curator.suggestion(open.cast(), session.strips, open.longest, open.clay_left()) is some(press) {
+    "The curator would start the next strip from a {press.first.name}."
+  } else {
+    "Your strips are all in place. Pencil in the gaps."
   }
-
-  first = curator.next_start(session.exhibit.cast(), session.strips) else panic("there's a cast")
-  "The curator would start the next strip from a {first.name}."
 }
 
 fn give_up() {
