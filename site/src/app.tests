@@ -135,7 +135,7 @@ test "the largest seal can be played to the end on the curator's advice" {
   for _ in 0..4 {
     tab.click("Hint")
     advised = ["king", "drummer", "goat"].first_where(
-      name => tab.screen().contains("next strip from a {name}.")
+      name => tab.screen().contains("press 6 figures from a {name}.")
     )
     make_strip(tab, advised else "nobody", 6)
     if tab.count(css(".loose")) > 0 { tab.click("Hint") }

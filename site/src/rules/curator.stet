@@ -2,28 +2,44 @@
 import ./evidence
 import ./figures { Figure, how_many, kinds }
 import ./seal { Seal, Strip, is_same_stone, shortest, unspent }
+import ./sketches { Trial }
 
-// The figure whose followers the strips say least about.
-pub fn next_start(cast: [Figure], strips: [Strip]) -> Figure? {
+// Each figure of the cast, beginning with the one whose followers the strips say least about.
+fn by_preference(cast: [Figure], strips: [Strip]) -> List<Figure> {
   starts = strips.map(strip => strip.figures[0])
   followed = strips.flat_map(strip => strip.figures[..strip.figures.size - 1].list())
 
-  kinds(cast).min_by(kind => {
+  kinds(cast).sorted_by(kind => {
     carved = how_many(cast, kind)
     (how_many(starts, kind) / carved, 100 * how_many(followed, kind) / carved, carved)
   })
 }
 
+// This decides which parade each link has, so it mustn't change along with the hints.
+pub fn next_start(cast: [Figure], strips: [Strip]) -> Figure? {
+  by_preference(cast, strips).first()
+}
+
 pub data Press { first: Figure, length: Size }
 
-// The press that a hint suggests, or none if there's too little clay.
+// The press that a hint suggests, or none if there's too little clay. Where the parades that fit
+// have been counted, it's the one that leaves the fewest at worst.
 pub fn suggestion(cast: [Figure], strips: [Strip], longest: Size, clay: Size) -> Press? {
   claim (result is none) == (cast.is_empty() or min(longest, clay) < shortest)
   claim if result is some(press) { cast.has(press.first) and press.length == min(longest, clay) }
 
   length = min(longest, clay)
   if length < shortest { return none }
-  Press { first: try next_start(cast, strips), length }
+  best = if evidence.counted_parades(cast, strips) is some(fitting) {
+    by_preference(cast, strips).min_by(first => {
+      round = seal.round_after(cast, strips, first)
+      Trial { strips: copy strips, first, length, round }.most_left(fitting)
+    })
+  } else {
+    next_start(cast, strips)
+  }
+
+  Press { first: try best, length }
 }
 
 // The seal after the curator has pressed it, with no more than `allowance` of clay.

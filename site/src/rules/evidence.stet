@@ -9,6 +9,9 @@ part proofs/fitting
 // `uncounted` means that the search was stopped because it was taking too long.
 pub type Possibilities = exactly(Int) | many | uncounted
 
+// Above this, the notebook says "Many".
+pub const most_counted = 20
+
 // The most partial rings that one search looks at, so that the page never freezes.
 const max_drafts = 4000
 
@@ -61,6 +64,18 @@ pub fn possibilities(
   search = searched(cast, strips, limit, patience)
   if search.found.size > limit { return :many }
   if search.has_stopped() { :uncounted } else { :exactly(search.found.size) }
+}
+
+// The parades that the notebook counts, or none if it says "Many" or "?".
+pub fn counted_parades(cast: [Figure], strips: [Strip]) -> List<List<Figure>>? {
+  claim if result is some(counted) {
+    every parade: List<Figure> {
+      if fits(parade, cast, strips) { is_among(parade, counted) }
+    }
+  }
+
+  search = searched(cast, strips, most_counted, max_drafts)
+  if search.has_stopped() { none } else { search.found }
 }
 
 // Any parade that fits this seal's cast and strips would win.

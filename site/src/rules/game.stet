@@ -1,6 +1,7 @@
 // One attempt at one seal, from the first impression to the verdict.
 import json { Json }
 import ./changes { Changes }
+import ./curator { Press }
 import ./evidence
 import ./figures { Figure, is_same_cast }
 import ./hints { Hint, Slide }
@@ -239,10 +240,14 @@ pub fn Game.hint(self) -> Hint {
   if answer is none { :has_gaps } else { :wrong_pencil }
 }
 
+pub fn Game.suggested_press(self) -> Press? {
+  curator.suggestion(@seal.cast(), @seal.strips(), @seal.longest, @seal.clay_left())
+}
+
 // Hearing that no strip is out of place is help too, so it counts.
 fn Game.take_hint(edit self) {
-  @was_hinted = true
   if @hint() is :slide(slide) { @starts[slide.index] = slide.start }
+  @was_hinted = true
 }
 
 fn Game.roll_out(edit self) {

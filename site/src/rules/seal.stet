@@ -110,9 +110,14 @@ pub fn Seal.next_round(self, first: Figure, length: Int) -> Int? {
     round == times_chosen(@impressions, first) / @parade.count(figure => figure == first)
   }
 
-  carved = how_many(@cast(), first)
-  if carved == 0 or not (shortest <= length <= min(@longest, @clay_left())) { return none }
-  @strips().count(strip => strip.figures.first() == first) / carved
+  cast = @cast()
+  if not (cast.has(first) and shortest <= length <= min(@longest, @clay_left())) { return none }
+  round_after(cast, @strips(), first)
+}
+
+// The round of the next strip from one of the cast.
+pub fn round_after(cast: [Figure], strips: [Strip], first: Figure) -> Int {
+  strips.count(strip => strip.figures.first() == first) / how_many(cast, first)
 }
 
 // All that the spec says of asking a seal for `length` figures from `first`, as a relation between

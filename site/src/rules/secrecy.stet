@@ -60,6 +60,15 @@ pub proof fn the_forecast_tells_nothing(one: Game, other: Game, first: Figure, l
   prove every last in 0..=4 { standing_up_to(one, last) == standing_up_to(other, last) }
 }
 
+pub proof fn the_suggested_press_tells_nothing(one: Game, other: Game) {
+  require look_alike(one, other)
+  claim if one.suggested_press() returns one_said and other.suggested_press() returns other_said {
+    one_said == other_said
+  }
+
+  views_learn_nothing(one, other, 0, [])
+}
+
 pub proof fn the_wheel_tells_nothing(one: Game, other: Game, move: Move) {
   require look_alike(one, other)
   require move is :lay(_, _) | :lift(_) | :pencil(_, _) | :erase(_) | :rub_out(_) | :put_back(_)

@@ -224,6 +224,21 @@ pub fn Trial.forecast(self, standing: [List<Figure>]) -> Forecast {
   if is_all_shared(possible) { :cannot } else { :may }
 }
 
+// The most of these parades that could still fit after the press, whichever strip it gives.
+pub fn Trial.most_left(self, parades: [List<Figure>]) -> Int {
+  require every parade in parades { parade.size > 0 }
+
+  possible = parades.map(parade => @results(parade))
+  var most = 0
+  for given in possible {
+    for figures in given {
+      most = max(most, possible.count(others => others.has(figures)))
+    }
+  }
+
+  most
+}
+
 fn is_any_shared(possible: [List<List<Figure>>]) -> Bool {
   claim result == any at, one in possible {
     any elsewhere, other in possible {

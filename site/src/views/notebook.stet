@@ -2,8 +2,7 @@
 import widgets/dialog
 import widgets/toasts
 import ../hand
-import ../rules/curator
-import ../rules/evidence { Possibilities }
+import ../rules/evidence { Possibilities, most_counted }
 import ../rules/figures { Figure, how_many, kinds }
 import ../rules/seal { shortest }
 import ../session
@@ -12,7 +11,6 @@ import ./carvings { Portrait }
 import ./goals { Goals }
 import ./sketchbook { Sketchbook }
 
-const most_counted = 20
 const must_guess = "You'll have to guess."
 
 pub view Notebook() {
@@ -83,9 +81,8 @@ fn ask_for_hint(fitting: Possibilities) {
 }
 
 fn suggestion(fitting: Possibilities) -> Text {
-  open = session.current.seal
-  if fitting != :exactly(1) and curator.suggestion(open.cast(), session.strips, open.longest, open.clay_left()) is some(press) {
-    "The curator would start the next strip from a {press.first.name}."
+  if fitting != :exactly(1) and session.current.suggested_press() is some(press) {
+    "The curator would press {press.length} figures from a {press.first.name}."
   } else {
     "Your strips are all in place. Pencil in the gaps."
   }

@@ -93,7 +93,7 @@ test "a hint lays a strip where it belongs, or else suggests a press" {
   expect tab.is_visible("The curator slides strip B into place.")
   expect tab.texts(css(".missed")) == ["First try, with no hint (missed)"]
   tab.click("Hint")
-  expect tab.is_visible("The curator would start the next strip from a goat.")
+  expect tab.is_visible("The curator would press 3 figures from a drummer.")
 }
 
 // Takes the hints that lay each strip, and one more, and returns what that one says.
@@ -127,6 +127,12 @@ test "a hint suggests the press that leaves the lowest count at worst" {
   tab = open_tab("/")
   expect suggestion_after(tab, presses) == "The curator would press 3 figures from a {first}."
   expect tab.texts(css("#fitting")) == [count]
+}
+
+test "a hint suggests no more figures than there's clay for" {
+  tab = open_tab("/")
+  said = suggestion_after(tab, [("king", 3), ("king", 3), ("king", 3), ("king", 3)])
+  expect said == "The curator would press 2 figures from a crane."
 }
 
 test "a wrong pencil mark under a strip doesn't make a hint spoil the ring" {
