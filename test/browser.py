@@ -6,7 +6,8 @@ CLICK = "new PointerEvent('click', { bubbles: true })"
 
 SETTLE = """(async () => {
   for (const _ of [1, 2]) await new Promise(requestAnimationFrame);
-  await Promise.allSettled(document.getAnimations().map(animation => animation.finished));
+  const ending = document.getAnimations().filter(each => each.effect.getTiming().iterations < Infinity);
+  await Promise.allSettled(ending.map(animation => animation.finished));
 })()"""
 
 
