@@ -33,6 +33,9 @@ MEASURE = """(async (selector, pictures) => {
 # The rest are soft edges, and a figure's pale trimmings.
 LEAST_CLEAR = 0.4
 
+# Every figure that's drawn, but for those on the stone itself, which only repeat others.
+FIGURES = ".carving:not(.engraving *)"
+
 faults = []
 
 
@@ -68,12 +71,11 @@ with open_page() as tab:
     tab.pencil_from(3, ["goat", "crane", "drummer", "goat"])
     tab.click("#sketch-ring")
     tab.wait_for("#sketch-1")
-    expect_clear(tab, ".stone-name")
     expect_clear(tab, ".pellet", solid="x" * 11 + "o" * 3)
-    expect_clear(tab, ":is(.tiles, #tally, #sketch-1) [data-figure=goat]")
+    expect_clear(tab, f"{FIGURES}, .stone-name")
     tab.click(".place:nth-of-type(4)")
     tab.wait_for(".choices")
-    expect_clear(tab, ".choices [data-figure=goat]")
+    expect_clear(tab, f"dialog {FIGURES}")
     tab.click("dialog footer > :last-child")
 
     # With a hint, the win earns two stars.
@@ -81,9 +83,14 @@ with open_page() as tab:
     tab.click(".tools .primary")
     tab.wait_for("#finale")
     expect_clear(tab, ".stars > *", solid="xxo" + "ooo" * 5)
-    tab.click("[role=tab]:nth-child(2)")
-    tab.wait_for("#wheel")
-    expect_clear(tab, ".stars > *", solid="xxo" + "ooo" * 5)
+
+    # Each other seal is opened in turn, and gets one strip.
+    for number, (left, spent) in enumerate([(14, 4), (19, 4), (22, 5), (27, 5), (35, 6)], 2):
+        tab.click(f"[role=tab]:nth-child({number})")
+        tab.wait_for(".inscription")
+        tab.press_strip(".strip")
+        expect_clear(tab, f"{FIGURES}, .stone-name")
+        expect_clear(tab, ".stars > *, .pellet", solid="xxo" + "ooo" * 5 + "x" * left + "o" * spent)
 
 if faults:
     sys.exit("\n".join(faults))
