@@ -21,6 +21,7 @@ class Tab:
 
     def __init__(self, chromium):
         self.chromium, self.ids, self.session = chromium, itertools.count(1), {}
+        self.unread = b""
         target = self.call("Target.createTarget", url="about:blank")
         self.session = self.call("Target.attachToTarget", flatten=True, **target)
 
@@ -29,7 +30,10 @@ class Tab:
         self.chromium.stdin.write(json.dumps(request).encode() + b"\0")
         self.chromium.stdin.flush()
         while True:
-            reply = json.loads(b"".join(iter(lambda: self.chromium.stdout.read(1) or b"\0", b"\0")))
+            while b"\0" not in self.unread:
+                self.unread += self.chromium.stdout.read1() or sys.exit("Chromium has gone")
+            message, _, self.unread = self.unread.partition(b"\0")
+            reply = json.loads(message)
             if reply.get("id") == request["id"]:
                 assert "error" not in reply and "exceptionDetails" not in reply["result"], reply
                 return reply["result"]

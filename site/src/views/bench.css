@@ -31,3 +31,10 @@
 #sketch-forecast:empty { position: absolute; }
 #sketch-forecast strong { color: var(--shell); }
 #sketch-forecast.decisive, #sketch-forecast.decisive strong { color: var(--gold); }
+
+@media (forced-colors: active) {
+  .pellet { background: CanvasText; }
+  .pellet.wanted { background: Highlight; }
+  .pellet.spent { border: 1px solid CanvasText; background: none; opacity: 1; scale: none; }
+  .promised { opacity: 1; }
+}

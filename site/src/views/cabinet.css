@@ -13,11 +13,17 @@
 .specimen { display: grid; grid-template-columns: 1.45rem auto; gap: 0 0.45rem; align-items: center; text-align: start; }
 .specimen svg { grid-row: span 2; width: 1.45rem; height: auto; }
 .stone-name { font-size: 0.8rem; text-transform: capitalize; }
-.stars { font-size: 0.8rem; line-height: 1; color: #5c4a3b; }
+.stars { font-size: 0.8rem; line-height: 1; color: var(--faint); }
 .won { color: var(--gold); }
 
 @media (max-width: 48rem) {
   .cabinet :global([role="tab"]) { padding-inline: 0; }
   .specimen { grid-template-columns: auto; gap: 0.2rem; justify-items: center; }
   .stone-name { display: none; }
+}
+
+@media (forced-colors: active) {
+  .cabinet :global([aria-selected="true"]) { border-color: Highlight; background: Highlight; color: HighlightText; }
+  .cabinet :global([aria-selected="true"]:focus-visible) { outline-color: HighlightText; outline-offset: -4px; }
+  .stars, .won { color: inherit; }
 }

@@ -25,7 +25,11 @@ view Specimen(exhibit: Exhibit) {
     <svg viewBox="-36 -70 82 140"><Cylinder figures={[emblem(exhibit)]} x={0.0}/></svg>
     <span class="stone-name">{exhibit.name}</span>
     <span class="stars">
-      for star in 0..3 { <span class.won={star < best}>"★"</span> }
+      for star in 0..3 {
+        <span class.won={star < best}>
+          if star < best { "★" } else { "☆" }
+        </span>
+      }
     </span>
   </span>
   <span class="sr-only">"{exhibit.title}, {best} of 3 stars"</span>

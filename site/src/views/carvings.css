@@ -18,6 +18,11 @@
 
 .portrait { display: block; width: 100%; }
 
+/* A high-contrast theme keeps a figure's pigment but not the clay behind it, so it brings its own. */
+@media (forced-colors: active) {
+  .portrait { border-radius: 4px; background: var(--shell); forced-color-adjust: none; }
+}
+
 /* On the march, each moving part swings about its joint. */
 .leg, .staff, .beater, .head, .jar, .tail { transform-box: fill-box; }
 .leg { transform-origin: 50% 0; --swing: 17deg; }

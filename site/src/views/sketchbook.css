@@ -18,6 +18,12 @@ li { display: grid; gap: 0.2rem; margin: 0.45rem 0 0; }
 .struck .figures { background: #b3a797; }
 .struck .figures::after { content: ""; position: absolute; inset: 55% 0 auto; border-top: 1px solid var(--night); }
 
+/* A row is one picture, with its boxes and its line, so it keeps its own clay in any theme. */
+@media (forced-colors: active) {
+  .figures { forced-color-adjust: none; }
+  .cell :global(svg) { background: none; }
+}
+
 /* Where the notebook has a column of its own, a long parade widens it. */
 @media (width > 70rem) {
   .cell { min-width: min(1.25rem, 1.55vw); }
