@@ -1,4 +1,4 @@
-import test_tabs { css, open_tab }
+import test_tabs { BrowserTab, css, open_tab }
 import ./player { drawn, make_strip, pencil_in }
 import ./rules/spelling { initials }
 import ./words
@@ -20,6 +20,28 @@ test "an address opens its seal, and a damaged one resumes the last game" {
   make_strip(tab, "goat", 6)
   tab.visit("/?seal=jade-1")
   expect tab.texts(css("#clay")) == ["35 of 41 left"]
+}
+
+// The carving that the page says is open in place of the link's, if it says so.
+fn opened_instead(tab: BrowserTab) -> Text? {
+  (_, some(rest)) = tab.screen().cut_text("This link names no carving, so ") else return none
+  rest.cut_text(" is open instead.").0
+}
+
+test "a mistyped link says that it names no carving, and which is open" {
+  (address, open, said) = each(
+    ("/?seal=Lapis-3", "hematite · no. 4", some("hematite no. 4")),
+    ("/?seal=lapis-3.", "hematite · no. 4", some("hematite no. 4")),
+    ("/?seal=lapis-10000", "hematite · no. 4", some("hematite no. 4")),
+    ("/?seal=lapis-3", "lapis · no. 3", none),
+    ("/", "hematite · no. 4", none),
+  )
+
+  tab = open_tab("/?seal=hematite-4")
+  make_strip(tab, "king", 3)
+  tab.visit(address)
+  expect tab.has_text(css(".placard .caption"), open) and opened_instead(tab) == said
+  expect tab.count(css(".strip")) == Int(open.starts_with("hematite"))
 }
 
 test "two tabs that press at the same time spend from one lump" {
