@@ -1,4 +1,4 @@
-import test_tabs { BrowserTab, css, open_tab }
+import test_tabs { BrowserTab, css, open_tab, wait }
 import ./player { drawn, make_strip, pencil_in }
 import ./rules/spelling { initials }
 import ./words
@@ -42,6 +42,61 @@ test "a mistyped link says that it names no carving, and which is open" {
   tab.visit(address)
   expect tab.has_text(css(".placard .caption"), open) and opened_instead(tab) == said
   expect tab.count(css(".strip")) == Int(open.starts_with("hematite"))
+}
+
+test "after any slip in a link, the page opens just what it spells, or says that it hasn't" {
+  set_time_limit(120s)
+  (code, at) = ("limestone-12", each(0..12))
+  (start, key, rest) = (code[..at], code[at..at + 1], code[at + 1..])
+  typed = each(
+    start,
+    start + rest,
+    start + key + key + rest,
+    start + key.upper_ascii() + rest,
+    start + "%" + rest,
+  )
+  number = (typed.strip_prefix("limestone-") else "").parse_digits(10)
+
+  tab = open_tab("/?from=friend&seal={typed}")
+  expect tab.has_text(css(".placard .caption"), "limestone · no. {number else 1} ·")
+  expect opened_instead(tab) == if number is none { some("limestone no. 1") } else { none }
+}
+
+test "an address that asks for no seal stays quiet" {
+  expect opened_instead(open_tab(each("/?", "/?from=friend", "/?sealed=lapis", "/#seal=lapis")))
+    is none
+}
+
+test "the word about a link stays until it's dismissed, a move is made or another carving opens" {
+  ending = each("OK", "Dismiss", "Press for 3 clay", "Hint", "The Drummer's Seal, 0 of 3 stars")
+  (tab, other) = (open_tab("/?seal=jade-1"), open_tab("/"))
+
+  // None of these is a move in this tab, though some show toasts of their own.
+  for _ in 0..4 { tab.click("Sketch this ring") }
+  for label in [
+    "Start from a goat",
+    "The Goatherd's Seal, 0 of 3 stars",
+    "Give up",
+    "Keep trying",
+  ] {
+    tab.click(label)
+  }
+
+  pencil_in(other, 1, "goat")
+  wait(1h)
+  expect opened_instead(tab) == "limestone no. 1"
+  tab.click(ending)
+  wait(1s)
+  expect opened_instead(tab) is none
+}
+
+test "going Back to a mistyped link says so again, even if its game is over" {
+  tab = open_tab("/?seal=jade-1")
+  for label in ["Give up", "Show me", "The Drummer's Seal, 0 of 3 stars"] { tab.click(label) }
+  wait(1s)
+  expect opened_instead(tab) is none
+  tab.back()
+  expect tab.is_visible("This was the parade") and opened_instead(tab) == "limestone no. 1"
 }
 
 test "two tabs that press at the same time spend from one lump" {
