@@ -1,6 +1,7 @@
 // The game that's open in this tab. The address says which it is, and the browser keeps its state.
 import router
 import storage
+import widgets/toasts
 import ./rules/collection { Collection, Label, parse_label }
 import ./rules/exhibits { Exhibit }
 import ./rules/game { Move }
@@ -17,6 +18,24 @@ pub live exhibit = @label.exhibit
 pub live current = @progress.game_of(@label)
 pub live strips = @current.seal.strips()
 
+task check_the_link {
+  restart on router.url
+
+  if router.query("seal") is some(code) and parse_label(code) is none {
+    warn_about_the_link()
+  } else {
+    warn_about_the_link.stop()
+  }
+}
+
+// A toast with a button is the kind that goes when its action is stopped.
+action warn_about_the_link() {
+  restart if running
+
+  text = "This link names no carving, so {@exhibit.name} no. {@label.number} is open instead."
+  _ = await toasts.show_with_button(text, "OK", kind: :warning, duration: 0s)
+}
+
 var past = History()
 pub live undoable = @past.undoable(@label, @current)
 
@@ -31,6 +50,7 @@ pub fn play(move: Move) -> ignorable Bool {
   changed = @saved.change(it => it.play(open_label, move))
   @past.record(open_label, Step { move, changed })
   @undone = none
+  warn_about_the_link.stop()
 
   // The button that ended the game goes with it, and on a phone it was far down the page.
   if @current.is_over() {
