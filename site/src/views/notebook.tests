@@ -192,6 +192,17 @@ test "a hint says to roll out a ring just when it would win, whatever the clay a
   expect said.contains("is wrong") == (shown != "kgdgcdg" and not shown.has('.'))
 }
 
+test "on a laptop, the hint to roll out doesn't cover the button" {
+  set_time_limit(120s)
+  (width, height) = each((1366, 650), (1280, 800))
+  tab = open_tab("/")
+  tab.resize(width, height)
+  pencil_from(tab, 1, "kgdgcdg")
+  tab.click("Hint")
+  wait(1s)
+  expect not tab.bounding_box(css(".toast")).overlaps(tab.bounding_box("Roll out the parade"))
+}
+
 test "giving up asks first, and then shows the parade with no stars" {
   tab = open_tab("/")
   tab.click("Give up")

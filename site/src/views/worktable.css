@@ -6,5 +6,5 @@
 /* Here a sketch narrows this column from the right, so Undo keeps to its left edge. */
 @media (width > 70rem) {
   .tools { display: grid; grid-template-columns: 1fr repeat(3, auto) 1fr; justify-self: stretch; place-items: start; }
-  .tools .primary { justify-self: end; white-space: normal; }
+  .tools .primary { white-space: normal; }
 }
