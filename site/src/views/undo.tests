@@ -307,14 +307,14 @@ test "Undo stays under the finger through every kind of move, in each layout, ho
   tab.visit("/")
 
   // Between them, these resize the tray, the advice, the forecast, the notebook and the wheel.
+  pencil_in(tab, 8, "king")
   for index in 1..=4 { tab.press_in(css("#loose-{index}"), "enter") }
   tab.press("right")
   tab.press_in("Hint", "enter")
+  tab.press_in(css("#strip-0"), "delete")
   tab.press_in("Put on the wheel: sketch 1", "enter")
   for number in 1..=4 { tab.press_in("Rub out sketch {number}", "enter") }
   tab.press_in("Sketch this ring", "enter")
-  tab.press_in(css("#strip-0"), "delete")
-  pencil_in(tab, 1, "goat")
   wait(10s)
 
   // Where the page is too short for these, it's at one end, and can't scroll any further.
