@@ -62,6 +62,21 @@ test "after any slip in a link, the page opens just what it spells, or says that
   expect opened_instead(tab) == if number is none { some("limestone no. 1") } else { none }
 }
 
+test "a leading zero isn't a slip" {
+  tab = open_tab("/?seal=lapis-03")
+  expect tab.has_text(css(".placard .caption"), "lapis · no. 3 ·") and opened_instead(tab) is none
+}
+
+test "a link that's copied at a mistyped address names the carving that's open" {
+  tab = open_tab("/?seal=hematite-4")
+  make_strip(tab, "king", 3)
+  tab.visit("/?seal=Lapis-3")
+  tab.click("Copy a link to this seal")
+  expect (tab.copied() else "").ends_with("?seal=hematite-4")
+  expect tab.is_visible("Link copied. It opens this same carving, without your strips.")
+  expect opened_instead(tab) == "hematite no. 4"
+}
+
 test "an address that asks for no seal stays quiet" {
   expect opened_instead(open_tab(each("/?", "/?from=friend", "/?sealed=lapis", "/#seal=lapis")))
     is none

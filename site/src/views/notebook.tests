@@ -1,5 +1,7 @@
 import test_tabs { BrowserTab, css, open_tab, wait }
-import ../player { drawn, make_strip, open_with, pencil_and_roll_out, pencil_from, pencil_in }
+import ../player {
+  drawn, make_strip, open_with, pencil_and_roll_out, pencil_from, pencil_in, with_strips,
+}
 import ../rules/collection { Collection, Label }
 import ../rules/ring
 import ../rules/spelling { spelled }
@@ -31,6 +33,18 @@ test "the notebook says so when it can't finish counting" {
   }
 
   expect open_with(saved).texts(css("#fitting")) == ["?"]
+}
+
+test "strips can be too tangled to count, and still be known to fit more than one parade" {
+  set_time_limit(120s)
+  tab = open_tab("/?seal=carnelian-1743")
+  tab.set_frame_rate(10)
+  for first in spelled("cldlcdlkgkclk") { make_strip(tab, first.name, 2) }
+  expect tab.texts(css("#clay, #fitting")) == ["1 of 27 left", "?"]
+  expect tab.texts(css("#forecast, .evidence .aside")) == [
+    "More than one parade fits, so you'll have to guess.",
+    "These strips are too tangled to count.",
+  ]
 }
 
 test "with no clay left and twelve parades that fit, the page says to guess" {
@@ -96,13 +110,18 @@ test "a hint lays a strip where it belongs, or else suggests a press" {
   expect tab.is_visible("The curator would press 3 figures from a drummer.")
 }
 
+// Waits for any earlier toasts to go, takes a hint, and returns what it says.
+fn hint_given(tab: BrowserTab) -> Text {
+  wait(10s)
+  tab.click("Hint")
+  tab.texts(css(".toast")).join("").replace(" ×", "")
+}
+
 // Takes the hints that lay each strip, and one more, and returns what that one says.
 fn suggestion_after(tab: BrowserTab, presses: [(Str, Int)]) -> Text {
   for (first, length) in presses { make_strip(tab, first, length) }
   for _ in 1..presses.size { tab.click("Hint") }
-  wait(10s)
-  tab.click("Hint")
-  tab.texts(css(".toast")).join("").replace(" ×", "")
+  hint_given(tab)
 }
 
 test "with two parades left, the suggested press settles it" {
@@ -133,6 +152,26 @@ test "a hint suggests no more figures than there's clay for" {
   tab = open_tab("/")
   said = suggestion_after(tab, [("king", 3), ("king", 3), ("king", 3), ("king", 3)])
   expect said == "The curator would press 2 figures from a crane."
+}
+
+test "a count of 1 gets no suggested press, though there's clay left" {
+  tab = with_strips([("drummer", 3), ("drummer", 3), ("crane", 2)])
+  expect tab.texts(css("#clay, #fitting")) == ["6 of 14 left", "1"]
+  for letter in ["B", "C"] {
+    expect hint_given(tab) == "The curator slides strip {letter} into place."
+  }
+
+  expect drawn(tab, "#ring") == "gcdgk.d"
+  expect hint_given(tab) == "Your strips are all in place. Pencil in the gaps."
+}
+
+test "an empty lump gets no suggested press, though twelve parades fit" {
+  tab = with_strips([("king", 3), ("king", 3), ("king", 3), ("king", 3), ("king", 2)])
+  expect tab.texts(css("#clay, #fitting")) == ["0 of 14 left", "12"]
+  for _ in 0..4 { tab.click("Hint") }
+  expect drawn(tab, "#ring") == "gd....k"
+  expect tab.texts(css("#advice")) == ["4 places to fill. Pick a gap to pencil in a figure."]
+  expect hint_given(tab) == "Your strips are all in place. Pencil in the gaps."
 }
 
 test "a wrong pencil mark under a strip doesn't make a hint spoil the ring" {

@@ -1,6 +1,6 @@
 import math { tau }
 import test_tabs { BrowserTab, css, open_tab, wait }
-import ../player { drawn, make_strip, pencil_from, pencil_in }
+import ../player { drawn, make_strip, pencil_from, pencil_in, with_strips }
 
 with test_tabs
 
@@ -45,6 +45,33 @@ test "the keys lay a strip, take it right round the wheel and lift it" {
   expect drawn(tab, "#ring") == "gdcdg.k"
   tab.press("delete")
   expect tab.is_focused(css(".loose"))
+}
+
+test "Up, Down, Backspace and Space work too, and an arrow with Ctrl does nothing" {
+  tab = with_strips([("king", 3)])
+  tab.press_in(css("#strip-0"), "up")
+  expect drawn(tab, "#ring") == "kgd...."
+  for _ in 0..2 { tab.press("down") }
+  expect drawn(tab, "#ring") == "d....kg"
+  tab.press("ctrl+right")
+  expect drawn(tab, "#ring") == "d....kg"
+  tab.press("backspace")
+  expect drawn(tab, "#ring") == "......." and tab.is_focused(css("#loose-0"))
+  tab.press_in("Place 3: empty", "space")
+  expect tab.is_visible("Who walks here?")
+}
+
+test "the advice leads the way through the first two presses" {
+  tab = open_tab("/")
+  expect tab.texts(css("#advice"))
+    == ["7 figures walk round this seal. Press it into the clay to see a few of them."]
+  make_strip(tab, "king", 3)
+  expect tab.texts(css("#advice"))
+    == ["4 places to fill. Press another strip, or pick a gap to pencil in a figure."]
+  make_strip(tab, "crane", 3)
+  expect tab.texts(css("#advice"))
+    == ["Bring a strip from the tray, and overlap it where the figures match."]
+  expect tab.texts(css(".sr-only[role=status]")).has("Made Strip B: crane, drummer, goat")
 }
 
 test "the advice points out one figure too many" {

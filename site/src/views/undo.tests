@@ -299,6 +299,31 @@ test "a third tap on Undo doesn't miss when the tray grows" {
   expect [1, 2, 3].all(index => start(tab, index) is none)
 }
 
+// How many pixels there are between the bottom of the tray and the top of the wheel.
+fn room_above_the_wheel(tab: BrowserTab) -> F64 {
+  tray = tab.bounding_box(css("#tray"))
+  tab.bounding_box(css("#wheel")).y - (tray.y + tray.height)
+}
+
+test "the blank room that keeps Undo in place goes at the next move" {
+  set_time_limit(120s)
+  tab = touch_screen(390, 1400)
+  tab.visit("/")
+  for first in ["king", "goat", "goat", "goat"] { make_strip(tab, first, 3) }
+  tab.tap(css("#loose-1"))
+  tab.tap("Return to the tray")
+  scroll_undo_to(tab, 1400.0)
+  button = tab.bounding_box("Undo")
+  expect tab.bounding_box(css("body")).y == 0.0 and room_above_the_wheel(tab).round() == 12.0
+
+  keep_tapping(tab, 1)
+  now = tab.bounding_box("Undo")
+  expect drawn(tab, "#ring") == "gdgdg.k" and now.x == button.x and (now.y - button.y).abs() < 1.0
+  expect (room_above_the_wheel(tab) - 72.0).abs() < 1.0
+  pencil_in(tab, 6, "crane")
+  expect room_above_the_wheel(tab).round() == 12.0
+}
+
 test "Undo stays under the finger through every kind of move, in each layout, however it's scrolled" {
   set_time_limit(5m)
   (width, height) = each((320, 640), (390, 800), (800, 1100), (1280, 800), (1700, 1300))
