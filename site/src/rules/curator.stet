@@ -1,11 +1,13 @@
-// The curator is a plain, fair player, who chooses from the cast and the strips alone.
+// The curator is a plain, fair player, who chooses from the cast and the strips alone. A carving is
+// kept only if the curator can solve it.
 import ./evidence
 import ./figures { Figure, how_many, kinds }
-import ./seal { Seal, Strip, is_same_stone, shortest, unspent }
-import ./sketches { Trial }
+import ./seal { Seal, Strip, is_same_stone, unspent }
 
-// Each figure of the cast, beginning with the one whose followers the strips say least about.
-fn by_preference(cast: [Figure], strips: [Strip]) -> List<Figure> {
+// Each figure of the cast, beginning with the one whose followers the strips say least about. This
+// decides which parade each link has, so it mustn't change for the sake of the hints, which use it
+// too.
+internal fn by_preference(cast: [Figure], strips: [Strip]) -> List<Figure> {
   starts = strips.map(strip => strip.figures[0])
   followed = strips.flat_map(strip => strip.figures[..strip.figures.size - 1].list())
 
@@ -15,31 +17,8 @@ fn by_preference(cast: [Figure], strips: [Strip]) -> List<Figure> {
   })
 }
 
-// This decides which parade each link has, so it mustn't change along with the hints.
 pub fn next_start(cast: [Figure], strips: [Strip]) -> Figure? {
   by_preference(cast, strips).first()
-}
-
-pub data Press { first: Figure, length: Size }
-
-// The press that a hint suggests, or none if there's too little clay. Where the parades that fit
-// have been counted, it's the one that leaves the fewest at worst.
-pub fn suggestion(cast: [Figure], strips: [Strip], longest: Size, clay: Size) -> Press? {
-  claim (result is none) == (cast.is_empty() or min(longest, clay) < shortest)
-  claim if result is some(press) { cast.has(press.first) and press.length == min(longest, clay) }
-
-  length = min(longest, clay)
-  if length < shortest { return none }
-  best = if evidence.counted_parades(cast, strips) is some(fitting) {
-    by_preference(cast, strips).min_by(first => {
-      round = seal.round_after(cast, strips, first)
-      Trial { strips: copy strips, first, length, round }.most_left(fitting)
-    })
-  } else {
-    next_start(cast, strips)
-  }
-
-  Press { first: try best, length }
 }
 
 // The seal after the curator has pressed it, with no more than `allowance` of clay.

@@ -1,16 +1,15 @@
 // One attempt at one seal, from the first impression to the verdict.
 import json { Json }
 import ./changes { Changes }
-import ./curator { Press }
-import ./evidence
+import ./curator
+import ./evidence { Possibilities }
 import ./figures { Figure, is_same_cast }
-import ./hints { Hint, Slide }
 import ./ring
-import ./seal { Seal, Strip, is_fair_press }
+import ./seal { Seal, Strip, is_fair_press, shortest }
 import ./sketches { Admission, Forecast, Row, Sketches, Trial, Verdict, most_sketches }
 import ./wheel { Laid, Reading }
 
-part hinting
+part hints
 part proofs/sketching
 part secrecy
 part sketching
@@ -66,6 +65,19 @@ pub fn Game.revealed(self) -> List<Figure>? {
     :won(answer) => answer
     :given_up => @seal.parade
   }
+}
+
+// Two games have a strip in the same place, the same pencil mark, or the same sketch.
+spec fn same_strip(one: Game, other: Game, index: Int) -> Bool {
+  one.starts.get(index) == other.starts.get(index)
+}
+
+spec fn same_mark(one: Game, other: Game, place: Int) -> Bool {
+  one.pencil.get(place) == other.pencil.get(place)
+}
+
+spec fn same_sketch(one: Game, other: Game, number: Int) -> Bool {
+  one.sketches.get(number) == other.sketches.get(number)
 }
 
 pub type Move =
@@ -227,27 +239,6 @@ fn Game.press(edit self, first: Figure, length: Int) {
 
   // Any rotation wins, so the first strip can't be laid wrongly, and it goes straight on the wheel.
   if @seal.impressions.size == 1 { @starts[0] = (-length / 2).floor_mod(@size()) }
-}
-
-pub fn Game.hint(self) -> Hint {
-  claim (result == :ring_wins) == (@answer() is some(full) and ring.is_recut(full, @seal.parade))
-
-  // This comes first, since a strip can read rightly away from where it was pressed, and moving it
-  // would open a gap.
-  answer = @answer()
-  if answer is some(full) and ring.is_rotation(full, @seal.parade) { return :ring_wins }
-  if @next_slide() is some(slide) { return :slide(slide) }
-  if answer is none { :has_gaps } else { :wrong_pencil }
-}
-
-pub fn Game.suggested_press(self) -> Press? {
-  curator.suggestion(@seal.cast(), @seal.strips(), @seal.longest, @seal.clay_left())
-}
-
-// Hearing that no strip is out of place is help too, so it counts.
-fn Game.take_hint(edit self) {
-  if @hint() is :slide(slide) { @starts[slide.index] = slide.start }
-  @was_hinted = true
 }
 
 fn Game.roll_out(edit self) {

@@ -60,9 +60,10 @@ pub proof fn the_forecast_tells_nothing(one: Game, other: Game, first: Figure, l
   prove every last in 0..=4 { standing_up_to(one, last) == standing_up_to(other, last) }
 }
 
-pub proof fn the_suggested_press_tells_nothing(one: Game, other: Game) {
+pub proof fn the_suggested_press_tells_nothing(one: Game, other: Game, count: Possibilities) {
   require look_alike(one, other)
-  claim if one.suggested_press() returns one_said and other.suggested_press() returns other_said {
+  claim if one.suggested_press(count) returns one_said
+      and other.suggested_press(count) returns other_said {
     one_said == other_said
   }
 

@@ -178,7 +178,8 @@ pub spec fn Trial.confuses(self, one: [Figure], other: [Figure]) -> Bool {
   every figures: List<Figure> { not @could_give(one, figures) or @could_give(other, figures) }
 }
 
-fn Trial.results(self, sketch: [Figure]) -> List<List<Figure>> {
+// The figures of each strip that the press could give, if this sketch were the parade.
+internal fn Trial.results(self, sketch: [Figure]) -> List<List<Figure>> {
   require sketch.size > 0
   claim every figures: List<Figure> { result.has(figures) == @could_give(sketch, figures) }
 
@@ -222,21 +223,6 @@ pub fn Trial.forecast(self, standing: [List<Figure>]) -> Forecast {
 
   if not is_any_shared(possible) { return :will }
   if is_all_shared(possible) { :cannot } else { :may }
-}
-
-// The most of these parades that could still fit after the press, whichever strip it gives.
-pub fn Trial.most_left(self, parades: [List<Figure>]) -> Int {
-  require every parade in parades { parade.size > 0 }
-
-  possible = parades.map(parade => @results(parade))
-  var most = 0
-  for given in possible {
-    for figures in given {
-      most = max(most, possible.count(others => others.has(figures)))
-    }
-  }
-
-  most
 }
 
 fn is_any_shared(possible: [List<List<Figure>>]) -> Bool {

@@ -35,19 +35,6 @@ fn Game.undo(edit self, changed: Changes) {
   changes.revert(changed.sketches, edit @sketches)
 }
 
-// Two games have a strip in the same place, the same pencil mark, or the same sketch.
-spec fn same_strip(one: Game, other: Game, index: Int) -> Bool {
-  one.starts.get(index) == other.starts.get(index)
-}
-
-spec fn same_mark(one: Game, other: Game, place: Int) -> Bool {
-  one.pencil.get(place) == other.pencil.get(place)
-}
-
-spec fn same_sketch(one: Game, other: Game, number: Int) -> Bool {
-  one.sketches.get(number) == other.sketches.get(number)
-}
-
 // `undone` is `later`, except that whatever differs between `was` and `now` is as in `was`.
 pub spec fn is_put_back(was: Game, now: Game, later: Game, undone: Game) -> Bool {
   (every index in 0..later.seal.impressions.size {

@@ -76,15 +76,10 @@ fn ask_for_hint(fitting: Possibilities) {
       toasts.show("The curator slides strip {words.letter(slide.index)} into place.")
     }
     :wrong_pencil => toasts.show("Your strips are all in place, but a pencil mark is wrong.")
-    :has_gaps => toasts.show(suggestion(fitting))
-  }
-}
-
-fn suggestion(fitting: Possibilities) -> Text {
-  if fitting != :exactly(1) and session.current.suggested_press() is some(press) {
-    "The curator would press {press.length} figures from a {press.first.name}."
-  } else {
-    "Your strips are all in place. Pencil in the gaps."
+    :has_gaps => toasts.show(match session.current.suggested_press(fitting) {
+      some(press) => "The curator would press {press.length} figures from a {press.first.name}."
+      none => "Your strips are all in place. Pencil in the gaps."
+    })
   }
 }
 
