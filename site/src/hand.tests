@@ -1,18 +1,16 @@
 import math { tau }
-import test_tabs { BrowserTab, css, open_blank_tab, wait }
-import ./player { drawn, make_strip, pencil_in, with_strips }
+import test_tabs { BrowserTab, css, wait }
+import ./player {
+  drawn, king_and_crane, make_strip, make_strips, open_on_touch_screen, pencil_in, read_save,
+  with_strips,
+}
 
 with test_tabs
 
-// Strip A is king, goat, drummer, and lies across the top. Strip B is in the tray.
-fn with_two_strips() -> BrowserTab {
-  tab = open_blank_tab()
-  tab.add_touch_screen()
-  tab.resize(1280, 800)
-  tab.visit("/")
-  tab.set_frame_rate(10)
-  make_strip(tab, "king", 3)
-  make_strip(tab, "crane", 3)
+// The window is a laptop's, and takes both the mouse and a finger.
+fn ready_to_drag() -> BrowserTab {
+  tab = open_on_touch_screen(1280, 800)
+  make_strips(tab, king_and_crane)
   tab
 }
 
@@ -29,7 +27,7 @@ fn move_to(tab: BrowserTab, place: Int) {
 }
 
 test "a strip that's dragged from the tray lands with its middle under the pointer" {
-  tab = with_two_strips()
+  tab = ready_to_drag()
   tab.hover(css(".loose"))
   tab.pointer_down()
   move_to(tab, 4)
@@ -39,7 +37,7 @@ test "a strip that's dragged from the tray lands with its middle under the point
 }
 
 test "a strip slides round by the figure that it's held by" {
-  tab = with_two_strips()
+  tab = ready_to_drag()
   move_to(tab, 1)
   tab.pointer_down()
   for place in 2..=5 { move_to(tab, place) }
@@ -54,7 +52,7 @@ test "a strip slides round by the figure that it's held by" {
 }
 
 test "a strip that's dragged off the wheel goes back to the tray" {
-  tab = with_two_strips()
+  tab = ready_to_drag()
   move_to(tab, 0)
   tab.pointer_down()
   tab.point_at(css("#tray"), 20.0, 20.0)
@@ -65,7 +63,7 @@ test "a strip that's dragged off the wheel goes back to the tray" {
 }
 
 test "a strip that's dragged out of the tray and back stays there, and Enter then lays it" {
-  tab = with_two_strips()
+  tab = ready_to_drag()
   tab.hover(css(".loose"))
   tab.pointer_down()
   move_to(tab, 4)
@@ -78,7 +76,7 @@ test "a strip that's dragged out of the tray and back stays there, and Enter the
 }
 
 test "Escape puts a strip back where it was" {
-  tab = with_two_strips()
+  tab = ready_to_drag()
   move_to(tab, 0)
   tab.pointer_down()
   move_to(tab, 2)
@@ -89,7 +87,7 @@ test "Escape puts a strip back where it was" {
 }
 
 test "Escape leaves a strip in the tray, even if it's let go right over its place there" {
-  tab = with_two_strips()
+  tab = ready_to_drag()
   tab.point_at(css(".loose"), 20.0, 20.0)
   tab.pointer_down()
   tab.point_at(css(".loose"), 60.0, 30.0)
@@ -104,8 +102,8 @@ test "a canceled drag saves nothing, wherever it began and ends, and the next cl
   set_time_limit(120s)
   spots = [("#tray", 150.0, 20.0), (".loose", 20.0, 20.0), ("#wheel", 0.0, -315.0)]
   (from, to) = (spots[each(1..3)], spots[each(0..3)])
-  tab = with_two_strips()
-  saved = tab.stored(:local, "parade-on-the-seal")
+  tab = ready_to_drag()
+  saved = read_save(tab)
   tab.point_at(css(from.0), from.1, from.2)
   tab.pointer_down()
   move_to(tab, 3)
@@ -114,14 +112,14 @@ test "a canceled drag saves nothing, wherever it began and ends, and the next cl
   tab.point_at(css(to.0), to.1, to.2)
   wait(500ms)
   tab.pointer_up()
-  expect tab.stored(:local, "parade-on-the-seal") == saved and drawn(tab, "#ring") == "gd....k"
+  expect read_save(tab) == saved and drawn(tab, "#ring") == "gd....k"
   tab.click(css(".loose"))
   expect drawn(tab, "#ring") == "gdcdg.k"
 }
 
 test "a finger slides a strip, unless the touch is interrupted" {
   is_interrupted = each(false, true)
-  tab = with_two_strips()
+  tab = ready_to_drag()
   (from, to) = (first_lane(0), first_lane(2))
   tab.finger_down(css("#wheel"), from.0, from.1)
   tab.finger_move(css("#wheel"), to.0, to.1)
@@ -132,7 +130,7 @@ test "a finger slides a strip, unless the touch is interrupted" {
 }
 
 test "a tap lays a strip, and another tap selects one without moving it" {
-  tab = with_two_strips()
+  tab = ready_to_drag()
   tab.tap(css(".loose"))
   expect drawn(tab, "#ring") == "gdcdg.k"
   tab.finger_down(css("#wheel"), 0.0, -315.0)
@@ -141,7 +139,7 @@ test "a tap lays a strip, and another tap selects one without moving it" {
 }
 
 test "going Back in the middle of a drag moves nothing on the other seal" {
-  tab = with_two_strips()
+  tab = ready_to_drag()
   tab.click("The Drummer's Seal, 0 of 3 stars")
   make_strip(tab, "king", 3)
   move_to(tab, 0)
@@ -191,7 +189,7 @@ test "a refused sketch, and a strip that's dropped where it was, aren't moves to
 
 test "Ctrl+Z in the middle of a drag lets go of the strip, and takes back the move before" {
   from = each(("#wheel", 0.0, -315.0), (".loose", 20.0, 20.0))
-  tab = with_two_strips()
+  tab = ready_to_drag()
   pencil_in(tab, 3, "crane")
   tab.point_at(css(from.0), from.1, from.2)
   tab.pointer_down()

@@ -5,10 +5,37 @@ import test_tabs { BrowserTab, css, open_blank_tab, open_tab, wait }
 import ./rules/collection { Collection, Label }
 import ./rules/spelling { spelled }
 
-pub fn open_with(saved: Collection) -> BrowserTab {
+const save_key = "parade-on-the-seal"
+
+// The text that the browser keeps the games in.
+pub fn read_save(tab: BrowserTab) -> Text? { tab.stored(:local, save_key) }
+
+pub fn write_save(tab: BrowserTab, text: Str) { tab.store(:local, save_key, text) }
+
+// Tabs share their save if they name the same browser, and `open_tab`'s is called "tab".
+pub fn open_with_json(save: Str, address: Str = "/", browser: Str = "tab") -> BrowserTab {
+  tab = open_blank_tab(browser: browser)
+  write_save(tab, save)
+  tab.visit(address)
+  tab
+}
+
+pub fn open_with(saved: Collection, address: Str = "/") -> BrowserTab {
+  open_with_json(json.encode(saved), address: address)
+}
+
+pub fn open_on_touch_screen(
+  width: Int,
+  height: Int,
+  address: Str = "/",
+  saved: Collection? = none,
+) -> BrowserTab {
   tab = open_blank_tab()
-  tab.store(:local, "parade-on-the-seal", json.encode(saved))
-  tab.visit("/")
+  tab.add_touch_screen()
+  tab.resize(width, height)
+  tab.set_frame_rate(10)
+  if saved is some(games) { write_save(tab, json.encode(games)) }
+  tab.visit(address)
   tab
 }
 
@@ -27,11 +54,20 @@ pub fn lapis_with_sketches(firsts: Str) -> Collection {
   saved
 }
 
+// On the first seal, strip A is king, goat, drummer, and lies across the top. Strip B is crane,
+// drummer, goat, and waits in the tray.
+pub const king_and_crane: List<(Str, Int)> = [("king", 3), ("crane", 3)]
+
+// Opens the first seal, and makes these presses.
 pub fn with_strips(presses: [(Str, Int)]) -> BrowserTab {
   tab = open_tab("/")
   tab.set_frame_rate(10)
-  for (first, length) in presses { make_strip(tab, first, length) }
+  make_strips(tab, presses)
   tab
+}
+
+pub fn make_strips(tab: BrowserTab, presses: [(Str, Int)]) {
+  for (first, length) in presses { make_strip(tab, first, length) }
 }
 
 pub fn make_strip(tab: BrowserTab, first: Str, length: Int) {

@@ -1,7 +1,7 @@
 // Plays the same game on seals that hide different parades, and compares what the page draws.
 import json
-import test_tabs { BrowserTab, css, open_blank_tab, wait }
-import ./player { drawn, make_strip, pencil_in }
+import test_tabs { BrowserTab, css, wait }
+import ./player { drawn, make_strip, open_with_json, pencil_from }
 import ./rules/figures { Figure }
 import ./rules/seal { Seal }
 import ./rules/spelling { spelled }
@@ -9,13 +9,10 @@ import ./rules/spelling { spelled }
 with test_tabs
 
 // Opens the first seal, with this parade carved on it in place of its own.
-fn open_with(parade: Str, tie_breaks: [Int]) -> BrowserTab {
+fn open_carved_with(parade: Str, tie_breaks: [Int]) -> BrowserTab {
   carving = json.encode(Seal(spelled(parade), tie_breaks, 14, 3))
   saved = `{"entries":[{"label":{"exhibit":"limestone"},"played":{"seal":` + carving + `}}]}`
-  tab = open_blank_tab(browser: parade)
-  tab.store(:local, "parade-on-the-seal", saved)
-  tab.visit("/")
-  tab
+  open_with_json(saved, browser: parade)
 }
 
 const attributes: List<Text> = [
@@ -47,16 +44,12 @@ fn in_step(one: BrowserTab, other: BrowserTab, act: fn(BrowserTab)) {
   }
 }
 
-fn fill_gaps(tab: BrowserTab, letters: Str) {
-  for at, figure in spelled(letters) { pencil_in(tab, at + 3, figure.name) }
-}
-
 test "two parades that give the same strips look the same until the game ends" {
   set_time_limit(10m)
 
   // These differ at every place, and no strip starts from the same place on both.
-  one = open_with("kgdgcdg", [0, 1, 2, 3, 4, 5, 6])
-  other = open_with("gdcdggk", [0, 6, 5, 4, 3, 2, 1])
+  one = open_carved_with("kgdgcdg", [0, 1, 2, 3, 4, 5, 6])
+  other = open_carved_with("gdcdggk", [0, 6, 5, 4, 3, 2, 1])
 
   in_step(one, other, _ => {})
   in_step(one, other, tab => tab.click("Press for 3 clay"))
@@ -71,12 +64,12 @@ test "two parades that give the same strips look the same until the game ends" {
 
   // This ring is right on just one of the seals, so it's where a page is likeliest to tell. An
   // outline takes too long to compare at every step.
-  in_step(one, other, tab => fill_gaps(tab, "gcdg"))
+  in_step(one, other, tab => pencil_from(tab, 3, "gcdg"))
   expect drawn(one, "#ring") == "gdgcdgk"
 
   // The first sketch is right on one seal, and the second on the other.
   in_step(one, other, tab => tab.click("Sketch this ring"))
-  in_step(one, other, tab => fill_gaps(tab, "cdgg"))
+  in_step(one, other, tab => pencil_from(tab, 3, "cdgg"))
   in_step(one, other, tab => tab.click("Sketch this ring"))
   for label in ["Put on the wheel: sketch 1", "Undo", "Put on the wheel: sketch 1"] {
     in_step(one, other, tab => tab.click(label))
@@ -85,7 +78,7 @@ test "two parades that give the same strips look the same until the game ends" {
   expect drawn(one, "#ring") == "gdgcdgk" and one.has_text(css("#sketch-forecast"), "This press")
   expect outline(one, "main") == outline(other, "main")
 
-  in_step(one, other, tab => fill_gaps(tab, "ggcd"))
+  in_step(one, other, tab => pencil_from(tab, 3, "ggcd"))
   in_step(one, other, tab => tab.click("Sketch this ring"))
   in_step(one, other, tab => tab.click("Roll out the parade"))
   expect one.has_text(css("#advice"), "That isn't the parade")

@@ -1,5 +1,5 @@
 import test_tabs { BrowserTab, css, open_tab, wait }
-import ./player { drawn, make_strip, pencil_in }
+import ./player { drawn, make_strip, pencil_in, write_save }
 import ./rules/spelling { initials }
 import ./words
 
@@ -137,7 +137,7 @@ test "the game goes on when nothing can be saved" {
 
 test "a save that can't be read gives a new game" {
   tab = open_tab("/")
-  tab.store(:local, "parade-on-the-seal", "[[[")
+  write_save(tab, "[[[")
   tab.reload()
   make_strip(tab, "king", 3)
   expect tab.texts(css("#clay")) == ["11 of 14 left"]

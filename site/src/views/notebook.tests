@@ -1,6 +1,7 @@
 import test_tabs { BrowserTab, css, open_tab, wait }
 import ../player {
-  drawn, make_strip, open_with, pencil_and_roll_out, pencil_from, pencil_in, with_strips,
+  drawn, make_strip, make_strips, open_with, pencil_and_roll_out, pencil_from, pencil_in,
+  with_strips,
 }
 import ../rules/collection { Collection, Label }
 import ../rules/ring
@@ -119,7 +120,7 @@ fn hint_given(tab: BrowserTab) -> Text {
 
 // Takes the hints that lay each strip, and one more, and returns what that one says.
 fn suggestion_after(tab: BrowserTab, presses: [(Str, Int)]) -> Text {
-  for (first, length) in presses { make_strip(tab, first, length) }
+  make_strips(tab, presses)
   for _ in 1..presses.size { tab.click("Hint") }
   hint_given(tab)
 }

@@ -1,7 +1,7 @@
-import test_tabs { BrowserTab, css, open_blank_tab, open_tab }
+import test_tabs { BrowserTab, css, open_tab }
 import ../player {
-  drawn, is_in_view, lapis_with_sketches, make_strip, open_with, pencil_from, pencil_in, rows,
-  sketch, with_strips,
+  drawn, is_in_view, lapis_with_sketches, make_strip, open_on_touch_screen, open_with,
+  open_with_json, pencil_from, pencil_in, rows, sketch, with_strips,
 }
 
 with test_tabs
@@ -66,14 +66,12 @@ test "two tabs sketch in one notebook" {
 }
 
 test "a game that was saved before there were sketches opens with none" {
-  tab = open_blank_tab()
   saved = `{"entries":[{"label":{"exhibit":"limestone","number":1},"played":{"seal":{"parade":`
     + `["drummer","goat","king","goat","drummer","goat","crane"],"tie_breaks":[4,5,3,1,2,6,0],`
     + `"lump":14,"longest":3,"impressions":[{"start":2,"strip":{"figures":["king","goat",`
     + `"drummer"],"round":0}}]},"starts":[[0,6]],"pencil":[[2,"crane"]],"wrong_answers":[],`
     + `"was_hinted":false,"outcome":"playing"}}],"best_stars":[["limestone",0]]}`
-  tab.store(:local, "parade-on-the-seal", saved)
-  tab.visit("/")
+  tab = open_with_json(saved)
   expect drawn(tab, "#ring") == "gdc...k" and rows(tab) == ["", "", "", ""]
   sketch(tab, "kgdcdgg")
   tab.reload()
@@ -245,11 +243,7 @@ test "a laptop still shows a new strip when there are sketches and a forecast" {
 }
 
 test "a finger sketches a ring, puts it back and rubs it out" {
-  tab = open_blank_tab()
-  tab.add_touch_screen()
-  tab.resize(390, 800)
-  tab.visit("/")
-  tab.set_frame_rate(10)
+  tab = open_on_touch_screen(390, 800)
   make_strip(tab, "king", 3)
   pencil_from(tab, 3, "gcdg")
   tab.tap("Sketch this ring")

@@ -1,20 +1,13 @@
 import math { tau }
 import test_tabs { BrowserTab, css, open_tab, wait }
-import ../player { drawn, make_strip, pencil_from, pencil_in, with_strips }
+import ../player { drawn, king_and_crane, make_strip, pencil_from, pencil_in, with_strips }
 
 with test_tabs
 
 const strip_b = "Strip B: crane, drummer, goat"
 
-fn with_two_strips() -> BrowserTab {
-  tab = open_tab("/")
-  make_strip(tab, "king", 3)
-  make_strip(tab, "crane", 3)
-  tab
-}
-
 test "the first strip lies across the top, and a click lays the next beside it" {
-  tab = with_two_strips()
+  tab = with_strips(king_and_crane)
   expect drawn(tab, "#ring") == "gd....k" and drawn(tab, "#strip-0") == "kgd"
   expect tab.is_disabled("Slide clockwise")
   tab.click(strip_b)
@@ -24,7 +17,7 @@ test "the first strip lies across the top, and a click lays the next beside it" 
 }
 
 test "strips that disagree are marked, on the ring and on both strips" {
-  tab = with_two_strips()
+  tab = with_strips(king_and_crane)
   tab.click(strip_b)
   tab.click("Slide counterclockwise")
   expect tab.name_of(css(".clash")) == "Place 2: the strips disagree"
@@ -37,7 +30,7 @@ test "strips that disagree are marked, on the ring and on both strips" {
 }
 
 test "the keys lay a strip, take it right round the wheel and lift it" {
-  tab = with_two_strips()
+  tab = with_strips(king_and_crane)
   tab.press_in(strip_b, "enter")
   for _ in 0..8 { tab.press("right") }
   expect drawn(tab, "#ring") == "gd.cdgk"
@@ -94,7 +87,7 @@ test "the advice points out twins that can't be the same run" {
 }
 
 test "a full ring is called a gamble until the strips leave one parade" {
-  tab = with_two_strips()
+  tab = with_strips(king_and_crane)
   tab.press_in(strip_b, "enter")
   pencil_in(tab, 6, "goat")
   expect tab.has_text(css("#advice"), "Rolling it out is a gamble.")
@@ -129,7 +122,7 @@ fn measured(tab: BrowserTab, parent: Str) -> List<(Int, Int)> {
 }
 
 test "each figure is drawn over its own place, and a strip that overlaps goes a lane further out" {
-  tab = with_two_strips()
+  tab = with_strips(king_and_crane)
   tab.click(strip_b)
   for _ in 0..2 { tab.click("Slide clockwise") }
   wait(1s)

@@ -1,8 +1,7 @@
-import json
-import test_tabs { BrowserTab, css, open_blank_tab, open_tab, wait }
+import test_tabs { BrowserTab, css, open_tab, wait }
 import ../player {
-  drawn, is_in_view, lapis_with_sketches, make_strip, open_with, pencil_from, pencil_in, rows,
-  sketch, with_strips,
+  drawn, is_in_view, lapis_with_sketches, make_strip, open_on_touch_screen, open_with, pencil_from,
+  pencil_in, read_save, rows, sketch, with_strips,
 }
 
 with test_tabs
@@ -177,10 +176,10 @@ test "another game has nothing to undo, and the first keeps its marks" {
   for place in [3, 4] { pencil_in(tab, place, "goat") }
   tab.click("Undo")
   tab.click("The Drummer's Seal, 0 of 3 stars")
-  saved = tab.stored(:local, "parade-on-the-seal")
+  saved = read_save(tab)
   tab.press("ctrl+z")
   expect tab.is_disabled("Undo") and line(tab) == ""
-  expect tab.stored(:local, "parade-on-the-seal") == saved
+  expect read_save(tab) == saved
 
   pencil_in(tab, 3, "goat")
   for _ in 0..2 { tab.press("ctrl+z") }
@@ -194,10 +193,10 @@ test "Ctrl+Z doesn't reopen a game that's over" {
   tab = open_tab("/")
   pencil_from(tab, 1, "kgdgcdg")
   tab.click("Roll out the parade")
-  saved = tab.stored(:local, "parade-on-the-seal")
+  saved = read_save(tab)
   tab.press("ctrl+z")
   expect tab.is_visible("The parade walks again") and not tab.is_visible("Undo")
-  expect tab.stored(:local, "parade-on-the-seal") == saved
+  expect read_save(tab) == saved
 }
 
 test "the focus follows a strip that Ctrl+Z moves, and otherwise stays where it was" {
@@ -241,14 +240,6 @@ test "Undo and its line overlap nothing on the largest seal, and a laptop shows 
   }
 }
 
-fn touch_screen(width: Int, height: Int) -> BrowserTab {
-  tab = open_blank_tab()
-  tab.add_touch_screen()
-  tab.resize(width, height)
-  tab.set_frame_rate(10)
-  tab
-}
-
 // Scrolls until Undo's top is this far down the window, or as near to that as the page allows.
 fn scroll_undo_to(tab: BrowserTab, y: F64) {
   tab.scroll_by(css("#advice"), 0.0, 1.0)
@@ -270,8 +261,7 @@ fn keep_tapping(tab: BrowserTab, times: Int) {
 
 test "a second tap on Undo doesn't roll out the parade when the tray shrinks" {
   set_time_limit(120s)
-  tab = touch_screen(390, 800)
-  tab.visit("/")
+  tab = open_on_touch_screen(390, 800)
   for first in ["king", "goat", "goat", "goat"] { make_strip(tab, first, 3) }
   tab.tap(css("#loose-1"))
   pencil_in(tab, 6, "crane")
@@ -286,8 +276,7 @@ test "a second tap on Undo doesn't roll out the parade when the tray shrinks" {
 
 test "a third tap on Undo doesn't miss when the tray grows" {
   set_time_limit(120s)
-  tab = touch_screen(390, 800)
-  tab.visit("/?seal=lapis-5")
+  tab = open_on_touch_screen(390, 800, address: "/?seal=lapis-5")
   for first in ["king", "goat", "drummer", "goat"] { make_strip(tab, first, 6) }
   for index in 1..=3 {
     wait(1s)
@@ -307,8 +296,7 @@ fn room_above_the_wheel(tab: BrowserTab) -> F64 {
 
 test "the blank room that keeps Undo in place goes at the next move" {
   set_time_limit(120s)
-  tab = touch_screen(390, 1400)
-  tab.visit("/")
+  tab = open_on_touch_screen(390, 1400)
   for first in ["king", "goat", "goat", "goat"] { make_strip(tab, first, 3) }
   tab.tap(css("#loose-1"))
   tab.tap("Return to the tray")
@@ -327,9 +315,7 @@ test "the blank room that keeps Undo in place goes at the next move" {
 test "Undo stays under the finger through every kind of move, in each layout, however it's scrolled" {
   set_time_limit(5m)
   (width, height) = each((320, 640), (390, 800), (800, 1100), (1280, 800), (1700, 1300))
-  tab = touch_screen(width, height)
-  tab.store(:local, "parade-on-the-seal", json.encode(lapis_with_sketches("kkkkg")))
-  tab.visit("/")
+  tab = open_on_touch_screen(width, height, saved: lapis_with_sketches("kkkkg"))
 
   // Between them, these resize the tray, the advice, the forecast, the notebook and the wheel.
   pencil_in(tab, 8, "king")

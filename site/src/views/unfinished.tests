@@ -1,5 +1,5 @@
-import json
-import test_tabs { css, open_blank_tab, wait }
+import test_tabs { css, wait }
+import ../player { open_with }
 import ../rules/collection { Collection, Label }
 import ../rules/game { Move }
 
@@ -19,10 +19,8 @@ test "whichever game is open, its seal's other unfinished games are each a click
     }
   }
 
-  tab = open_blank_tab()
+  tab = open_with(saved, address: "/?seal=limestone-2")
   tab.set_frame_rate(4)
-  tab.store(:local, "parade-on-the-seal", json.encode(saved))
-  tab.visit("/?seal=limestone-2")
   waiting = [1, 3].filter(number => chosen[number - 1] == 1)
   expect tab.texts(css(".unfinished button")) == waiting.map(number => "Resume no. {number}")
   for number in waiting {
