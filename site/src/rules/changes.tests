@@ -1,6 +1,6 @@
-import ./exhibits { Exhibit }
 import ./game { Game, Move }
-import ./spelling { initials, spelled }
+import ./samples { add_sketch, first_seal_after }
+import ./spelling { initials }
 
 // Makes a move, and returns what it changed.
 fn make(edit played: Game, move: Move) -> ignorable Changes {
@@ -9,22 +9,12 @@ fn make(edit played: Game, move: Move) -> ignorable Changes {
   played.changes_since(was)
 }
 
-// The first seal, with strip A across the top and strip B in the tray.
-fn with_two_strips() -> Game {
-  var played = Game(Exhibit.limestone.carve(1))
-  for first in spelled("kg") { played.play(:press(first, 3)) }
-  played
-}
-
-// Pencils in the four places that strip A leaves, and sketches the ring.
-fn sketch(edit played: Game, letters: Str) -> ignorable Changes {
-  for step, figure in spelled(letters) { played.play(:pencil(step + 2, figure)) }
-  make(edit played, :sketch)
-}
+// Strip A lies across the top, and strip B is in the tray.
+const king_and_goat: List<(Figure, Int)> = [(:king, 3), (:goat, 3)]
 
 test "each kind of move is taken back exactly" {
-  var played = with_two_strips()
-  sketch(edit played, "gcdg")
+  var played = first_seal_after(king_and_goat)
+  add_sketch(edit played, "...gcdg")
   played.play(:lay(1, 3))
   played.play(:pencil(2, :crane))
   was = copy played
@@ -38,7 +28,7 @@ test "each kind of move is taken back exactly" {
 }
 
 test "a move that's refused, or leaves things as they were, changes nothing" {
-  var played = with_two_strips()
+  var played = first_seal_after(king_and_goat)
   played.play(:pencil(2, :crane))
   moves: List<Move> = [
     :lay(0, 13), :lift(1), :pencil(2, :crane), :erase(3), :sketch, :rub_out(1), :put_back(1),
@@ -47,7 +37,7 @@ test "a move that's refused, or leaves things as they were, changes nothing" {
 }
 
 test "undoing a move from before the first press leaves its strip, and the clay spent" {
-  var played = Game(Exhibit.limestone.carve(1))
+  var played = first_seal_after([])
   penciled = make(edit played, :pencil(3, :goat))
   expect make(edit played, :press(:king, 3)).is_empty()
   played.play(:undo(penciled))
@@ -55,7 +45,7 @@ test "undoing a move from before the first press leaves its strip, and the clay 
 }
 
 test "a hint's slide is taken back, and the hint still counts" {
-  var played = with_two_strips()
+  var played = first_seal_after(king_and_goat)
   slid = make(edit played, :take_hint)
   expect played.start_of(1) is not none
   played.play(:undo(slid))
@@ -63,8 +53,8 @@ test "a hint's slide is taken back, and the hint still counts" {
 }
 
 test "a move isn't taken back once something that it changed has changed again" {
-  var played = with_two_strips()
-  sketch(edit played, "gcdg")
+  var played = first_seal_after(king_and_goat)
+  add_sketch(edit played, "...gcdg")
   pairs: List<(Move, Move)> = [
     (:lay(1, 2), :lay(1, 3)),
     (:pencil(2, :king), :erase(2)),
@@ -80,16 +70,16 @@ test "a move isn't taken back once something that it changed has changed again" 
 }
 
 test "a sketch doesn't come back over a newer one, or beside its own copy" {
-  var played = with_two_strips()
-  for letters in ["gcdg", "cdgg"] { sketch(edit played, letters) }
+  var played = first_seal_after(king_and_goat)
+  for letters in ["...gcdg", "...cdgg"] { add_sketch(edit played, letters) }
   (first, second) = (make(edit played, :rub_out(1)), make(edit played, :rub_out(2)))
   expect played.can_undo(first) and played.can_undo(second)
-  sketch(edit played, "cdgg")
+  add_sketch(edit played, "...cdgg")
   expect not played.can_undo(first) and not played.can_undo(second)
 }
 
 test "a strip that hasn't been made can't be brought back" {
-  var played = with_two_strips()
+  var played = first_seal_after(king_and_goat)
   lifted = make(edit played, :lift(0))
-  expect not Game(Exhibit.limestone.carve(1)).can_undo(lifted)
+  expect not first_seal_after([]).can_undo(lifted)
 }

@@ -1,6 +1,7 @@
 import random
 import ./curator
 import ./exhibits { Exhibit }
+import ./samples { tangled_seal }
 import ./seal { Seal }
 import ./spelling { spelled }
 
@@ -196,8 +197,7 @@ test "short strips on the largest seal can stop the search, which then gives no 
 }
 
 test "fifteen parades aren't called many, though they're slow to count" {
-  var pressed = Exhibit.carnelian.carve(1743)
-  for first in spelled("cldlcdlkgkcl") { pressed.press(first, 2) }
+  pressed = tangled_seal()
   expect count_by_jigsaw(pressed.cast(), pressed.strips(), 20) == :exactly(15)
   expect possibilities(pressed.cast(), pressed.strips(), 20) != :many
 }

@@ -1,6 +1,7 @@
 import random
 import ./exhibits { Exhibit }
 import ./figures { how_many, kinds }
+import ./samples { tangled_seal }
 import ./spelling { spelled }
 
 // The first seal, with a strip of two from each of these figures, laid at these places.
@@ -179,8 +180,7 @@ test "on every seal, the suggested press leaves the lowest count at worst" {
 }
 
 test "when the count is stopped, the suggestion goes by the curator's preference" {
-  var pressed = Exhibit.carnelian.carve(1743)
-  for first in spelled("cldlcdlkgkcl") { pressed.press(first, 2) }
+  pressed = tangled_seal()
   (cast, strips) = (pressed.cast(), pressed.strips())
   expect evidence.possibilities(cast, strips, 20) == :uncounted
   expect best_press(cast, strips, 5, 3)

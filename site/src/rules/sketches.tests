@@ -3,53 +3,36 @@ import random
 import ./evidence { could_make }
 import ./exhibits { Exhibit }
 import ./game { Game, Move }
+import ./samples { add_sketch, first_seal_after }
 import ./spelling { initials, spelled }
-
-// The first seal after these presses. The first strip lies on places 6, 0 and 1 if it has three
-// figures.
-fn pressed(presses: [(Figure, Int)]) -> Game {
-  var played = Game(Exhibit.limestone.carve(1))
-  for (first, length) in presses { played.play(:press(first, length)) }
-  played
-}
-
-// Pencils in a ring clockwise from the first strip's start, and sketches it.
-fn sketch(edit played: Game, letters: Str) {
-  start = played.start_of(0) else 0
-  for step, figure in spelled(letters) {
-    played.play(:pencil((start + step) % played.size(), figure))
-  }
-
-  played.play(:sketch)
-}
 
 fn kept(played: Game) -> List<Text> {
   [1, 2, 3, 4].map(number => initials(played.sketches.get(number) else []))
 }
 
 test "a ring with a gap, a clash or the wrong cast isn't sketched" {
-  var played = pressed([(:king, 3), (:goat, 3)])
-  sketch(edit played, "kgdgcd")
+  var played = first_seal_after([(:king, 3), (:goat, 3)])
+  add_sketch(edit played, "kgdgcd")
   expect played.admission() == :not_full
-  sketch(edit played, "kgdgggg")
+  add_sketch(edit played, "kgdgggg")
   expect played.admission() == :wrong_cast
   played.play(:lay(1, 6))
-  sketch(edit played, "kgdgcdg")
+  add_sketch(edit played, "kgdgcdg")
   expect played.admission() == :not_full and played.sketches.size == 0
 }
 
 test "no rotation of a sketch is sketched again" {
-  var played = pressed([(:king, 3)])
-  sketch(edit played, "kgdgcdg")
+  var played = first_seal_after([(:king, 3)])
+  add_sketch(edit played, "kgdgcdg")
   played.play(:lay(0, each(0..7)))
-  sketch(edit played, "kgdgcdg")
+  add_sketch(edit played, "kgdgcdg")
   expect played.admission() == :same_as(1) and kept(played) == ["gdgcdgk", "", "", ""]
 }
 
 test "a fifth sketch is refused, and a new one takes the lowest free number" {
-  var played = pressed([(:king, 3)])
+  var played = first_seal_after([(:king, 3)])
   for letters in ["kgdgcdg", "kgdcdgg", "kgdcgdg", "kgdcggd", "kgddcgg"] {
-    sketch(edit played, letters)
+    add_sketch(edit played, letters)
   }
 
   expect played.admission() == :no_room
@@ -59,16 +42,16 @@ test "a fifth sketch is refused, and a new one takes the lowest free number" {
 }
 
 test "a game's sketches read back as they were saved, unless one has the wrong cast" {
-  var played = pressed([(:king, 3)])
-  sketch(edit played, "kgdgcdg")
+  var played = first_seal_after([(:king, 3)])
+  add_sketch(edit played, "kgdgcdg")
   saved = json.encode(played)
   expect json.try_decode<Game>(saved) == played
   expect json.try_decode<Game>(saved.replace(`"goat","king"]]]`, `"goat","goat"]]]`)) is none
 }
 
 test "a wrong try strikes out each of its rotations, but a strip is the first reason" {
-  var played = pressed([(:king, 3)])
-  sketch(edit played, "kgdgcgd")
+  var played = first_seal_after([(:king, 3)])
+  add_sketch(edit played, "kgdgcgd")
   played.play(:roll_out)
   expect played.verdict(ring.run(spelled("kgdgcgd"), each(0..7), 7)) == :tried
   expect played.verdict(spelled("kgdgcdg")) == :stands
@@ -89,8 +72,8 @@ test "no turn of a sketch agrees with the model in more places" (exhibit: Exhibi
 }
 
 test "a sketch that's struck out or missing isn't put on the wheel" {
-  var played = pressed([(:king, 3), (:goat, 3)])
-  sketch(edit played, "kgdcggd")
+  var played = first_seal_after([(:king, 3), (:goat, 3)])
+  add_sketch(edit played, "kgdcggd")
   played.play(:erase(3))
   before = copy played
   played.play(:put_back(each(0, 1, 2)))

@@ -5,6 +5,7 @@ import ../player {
 }
 import ../rules/collection { Collection, Label }
 import ../rules/ring
+import ../rules/samples { tangled_save }
 import ../rules/spelling { spelled }
 
 with test_tabs
@@ -28,19 +29,12 @@ test "the notebook counts the parades that fit, and the figures on the ring" {
 }
 
 test "the notebook says so when it can't finish counting" {
-  var saved = Collection()
-  for first in spelled("cldlcdlkgkcl") {
-    saved.play(Label { exhibit: :carnelian, number: 1743 }, :press(first, 2))
-  }
-
-  expect open_with(saved).texts(css("#fitting")) == ["?"]
+  expect open_with(tangled_save()).texts(css("#fitting")) == ["?"]
 }
 
 test "strips can be too tangled to count, and still be known to fit more than one parade" {
-  set_time_limit(120s)
-  tab = open_tab("/?seal=carnelian-1743")
-  tab.set_frame_rate(10)
-  for first in spelled("cldlcdlkgkclk") { make_strip(tab, first.name, 2) }
+  tab = open_with(tangled_save())
+  make_strip(tab, "king", 2)
   expect tab.texts(css("#clay, #fitting")) == ["1 of 27 left", "?"]
   expect tab.texts(css("#forecast, .evidence .aside")) == [
     "More than one parade fits, so you'll have to guess.",
