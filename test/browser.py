@@ -10,6 +10,14 @@ SETTLE = """(async () => {
   await Promise.allSettled(ending.map(animation => animation.finished));
 })()"""
 
+# Turns screenshots, which are PNGs in base64, into a list of ImageData.
+DECODE = """(pictures => Promise.all(pictures.map(async text => {
+  const image = await createImageBitmap(new Blob([Uint8Array.from(atob(text), c => c.charCodeAt())]));
+  const context = new OffscreenCanvas(image.width, image.height).getContext("2d");
+  context.drawImage(image, 0, 0);
+  return context.getImageData(0, 0, image.width, image.height);
+})))"""
+
 
 class QuietHandler(http.server.SimpleHTTPRequestHandler):
     def log_message(self, *_):
@@ -41,6 +49,11 @@ class Tab:
     def run(self, code):
         reply = self.call("Runtime.evaluate", expression=code, awaitPromise=True, returnByValue=True)
         return reply["result"].get("value")
+
+    def run_on_pixels(self, function, pictures, *arguments):
+        """Calls a JavaScript function with the ImageData of each screenshot, and then the arguments."""
+        decoded = f"{DECODE}({json.dumps(pictures)})"
+        return self.run(f"{decoded}.then(images => {function}(...images, ...{json.dumps(arguments)}))")
 
     def wait_for(self, selector):
         for _ in range(600):

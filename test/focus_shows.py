@@ -1,19 +1,13 @@
 #!/usr/bin/env python3
 """Checks that the keyboard's focus can be seen. A page test can't read the screen's pixels."""
-import json, sys
+import sys
 
 from browser import SETTLE, open_page
 
 # A ring round the smallest control has about 200 pixels.
 LEAST_PIXELS = 100
 
-COUNT_CHANGED_PIXELS = """(async pictures => {
-  const [one, other] = await Promise.all(pictures.map(async text => {
-    const image = await createImageBitmap(new Blob([Uint8Array.from(atob(text), c => c.charCodeAt())]));
-    const context = new OffscreenCanvas(image.width, image.height).getContext("2d");
-    context.drawImage(image, 0, 0);
-    return context.getImageData(0, 0, image.width, image.height).data;
-  }));
+COUNT_CHANGED_PIXELS = """(({ data: one }, { data: other }) => {
   let changed = 0;
   for (let at = 0; at < one.length; at += 4)
     changed += [0, 1, 2].some(color => Math.abs(one[at + color] - other[at + color]) > 60);
@@ -28,7 +22,7 @@ def focus_shows(tab, element):
     for step in ["focus({ focusVisible: true })", "blur()"]:
         tab.run(f"{element}.{step}; {SETTLE}")
         pictures.append(tab.call("Page.captureScreenshot", clip={**clip, "scale": 1})["data"])
-    return tab.run(f"{COUNT_CHANGED_PIXELS}({json.dumps(pictures)})") >= LEAST_PIXELS
+    return tab.run_on_pixels(COUNT_CHANGED_PIXELS, pictures) >= LEAST_PIXELS
 
 
 with open_page() as tab:

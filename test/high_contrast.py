@@ -1,18 +1,12 @@
 #!/usr/bin/env python3
 """Checks what can be seen with forced colors. A page test can't turn them on, or read pixels."""
-import json, sys
+import sys
 
 from browser import SETTLE, open_page
 
 # Compares pictures with and without some elements. For each, `clear` is the share of its pixels
 # that have a contrast of 3 to 1 with what's behind them, and `solid` says if its middle one has.
-MEASURE = """(async (selector, pictures) => {
-  const [shown, hidden] = await Promise.all(pictures.map(async text => {
-    const image = await createImageBitmap(new Blob([Uint8Array.from(atob(text), c => c.charCodeAt())]));
-    const context = new OffscreenCanvas(image.width, image.height).getContext("2d");
-    context.drawImage(image, 0, 0);
-    return context.getImageData(0, 0, image.width, image.height);
-  }));
+MEASURE = """((shown, hidden, selector) => {
   const light = ({ data, width }, x, y) => [0.2126, 0.7152, 0.0722].reduce(
     (sum, weight, color) => sum + weight * (data[4 * (y * width + x) + color] / 255) ** 2.2, 0.05);
   const contrast = (x, y) => Math.exp(Math.abs(Math.log(light(shown, x, y) / light(hidden, x, y))));
@@ -49,7 +43,7 @@ def look_at(tab, selector):
             tab.run(f"document.querySelectorAll({selector!r}).forEach(e => e.style.visibility = {visibility!r})")
             tab.run(SETTLE)
             pictures.insert(0, tab.call("Page.captureScreenshot", optimizeForSpeed=True)["data"])
-        measures = tab.run(f"{MEASURE}({selector!r}, {json.dumps(pictures)})")
+        measures = tab.run_on_pixels(MEASURE, pictures, selector)
         assert measures, f"nothing matches {selector}"
         yield theme, measures
 
