@@ -1,6 +1,6 @@
 // One attempt at one seal, from the first impression to the verdict.
 import json { Json }
-import ./changes { Changes }
+import ./changes { Change, Changes }
 import ./curator
 import ./evidence { Possibilities }
 import ./figures { Figure, is_same_cast }
@@ -10,6 +10,7 @@ import ./sketches { Admission, Forecast, Row, Sketches, Trial, Verdict, most_ske
 import ./wheel { Laid, Reading }
 
 part hints
+part promises
 part proofs/sketching
 part secrecy
 part sketching
@@ -94,119 +95,18 @@ pub type Move =
   | roll_out
   | give_up
 
-// Every change to a game is a move. One that isn't allowed changes nothing.
+// Every change to a game is a move. One that isn't allowed changes nothing. promises.stet says what
+// each one does.
 pub fn Game.play(edit self, move: Move) {
-  claim if old @is_over() { identical(self, old self) }
+  claim if old @is_over() { identical(self, old self) } else { keeps_promise(old self, self, move) }
   claim @seal.parade == old @seal.parade and @seal.lump == old @seal.lump
-  claim if move is not :press(_, _) { identical(@seal, old @seal) }
-  claim if not old @is_over() and move is :press(first, length) {
-    is_fair_press(old @seal, @seal, first, length)
-  }
 
-  // Rolling out wins with any rotation of the parade, and nothing else wins.
-  claim if not old @is_over() {
-    (@outcome is :won(_))
-      == (move == :roll_out
-        and old @answer() is some(answer)
-        and ring.is_recut(answer, @seal.parade))
-  }
-
-  // The same, going by where the player laid each strip and what they penciled in.
-  claim if not old @is_over() and move == :roll_out {
-    (@outcome is :won(_)) == any cut in 0..@seal.parade.size {
-      (old self).spells(@seal.parade[cut..] + @seal.parade[..cut])
-    }
-  }
-
-  claim if not old @is_over() and @outcome is :won(answer) { (old self).spells(answer) }
-  claim if not old @is_over() { (@outcome == :given_up) == (move == :give_up) }
-
-  // A strip lies where the player last laid it. Only a hint, or the first press, lays one for them.
-  claim if not old @is_over() and move != :take_hint {
-    every index: Int {
-      match move {
-        :lay(moved, start) if moved == index and 0 <= index < @seal.impressions.size =>
-          @starts.get(index) == start.floor_mod(@seal.parade.size)
-        :lift(moved) if moved == index => not @starts.has(index)
-        :press(_, _)
-          if index == 0 and old @seal.impressions.size == 0 and @seal.impressions.size == 1 =>
-            @starts.has(index)
-        :put_back(number) if (old self).is_displaced(index, number) => not @starts.has(index)
-        :undo(changed) if (old self).can_undo(changed) and changed.starts.has(index) =>
-          @starts.get(index) == changed.starts[index].was
-        else => @starts.get(index) == (old @starts).get(index)
-      }
-    }
-  }
-
-  claim if not old @is_over() {
-    every place in 0..@seal.parade.size {
-      match move {
-        :pencil(marked, figure) if marked == place => @pencil.get(place) == figure
-        :erase(marked) if marked == place => not @pencil.has(place)
-        :put_back(number) if (old self).stands(number) =>
-          @sketches.get(number) is some(sketch) and @pencil.get(place) == sketch[place]
-        :undo(changed) if (old self).can_undo(changed) and changed.pencil.has(place) =>
-          @pencil.get(place) == changed.pencil[place].was
-        else => @pencil.get(place) == (old @pencil).get(place)
-      }
-    }
-  }
-
-  // A hint moves just the strip that it names.
-  claim if not old @is_over() and move == :take_hint {
-    every index: Int {
-      match old @hint() {
-        :slide(slide) if slide.index == index => @starts.get(index) == slide.start
-        else => @starts.get(index) == (old @starts).get(index)
-      }
-    }
-  }
-
-  // A hint never spoils a ring that would win.
-  claim if move == :take_hint
-      and old @answer() is some(answer)
-      and ring.is_recut(answer, @seal.parade) {
-    @spells(answer)
-  }
-
-  // Only a hint counts as one, and only rolling out a full ring that doesn't win is a wrong try.
-  claim if not old @is_over() { @was_hinted == (old @was_hinted or move == :take_hint) }
-  claim if move == :roll_out and old @answer() is not none and @outcome == :playing {
-    not @wrong_answers.is_empty()
-  } else {
-    @wrong_answers == old @wrong_answers
-  }
-
-  // No wrong try is forgotten.
-  claim if move == :roll_out and old @answer() is some(tried) and @outcome == :playing {
-    any wrong in @wrong_answers { ring.is_recut(tried, wrong) }
-  }
-
-  claim every tried in old @wrong_answers { @wrong_answers.has(tried) }
-
-  // A sketch stays as it was made until it's rubbed out, or its making is undone.
+  // A sketch stays as it was made until it's rubbed out, or its making is undone. The promises take
+  // `can_undo` at its word, so they don't cover this.
   claim every number, sketch in old @sketches {
     move == :rub_out(number)
       or (move is :undo(changed) and changed.sketches.get(number)?.now == sketch)
       or @sketches.get(number) == sketch
-  }
-
-  claim if not old @is_over() {
-    every number: Int {
-      match move {
-        :sketch if old @admission() == :numbered(number) => @sketches.get(number) == old @answer()
-        :rub_out(rubbed) if rubbed == number => not @sketches.has(number)
-        :undo(changed) if (old self).can_undo(changed) and changed.sketches.has(number) =>
-          @sketches.get(number) == changed.sketches[number].was
-        else => @sketches.get(number) == (old @sketches).get(number)
-      }
-    }
-  }
-
-  // After a standing sketch is put on the wheel, the ring reads as that sketch.
-  claim if not old @is_over() and move is :put_back(number) and (old self).stands(number) {
-    @sketches.get(number) is some(sketch) and @spells(sketch)
   }
 
   if @is_over() { return }

@@ -106,17 +106,6 @@ pub fn Game.row(self, number: Int) -> Row? {
   Row { number, verdict, figures, marked: sketches.differences(figures, model) }
 }
 
-// This sketch stands, and the strip at `index` disagrees with it where it lies.
-spec fn Game.is_displaced(self, index: Int, number: Int) -> Bool {
-  @sketches.get(number) is some(sketch)
-    and is_standing(self, sketch)
-    and @seal.impressions.get(index) is some(made)
-    and @starts.get(index) is some(start)
-    and any step, figure in made.strip.figures {
-      sketch[(start + step).floor_mod(sketch.size)] != figure
-    }
-}
-
 fn Game.put_back(edit self, number: Int) {
   claim if (old self).stands(number) { @sketches.get(number) is some(sketch) and @spells(sketch) }
 
