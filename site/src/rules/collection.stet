@@ -114,8 +114,7 @@ pub fn Collection.play(edit self, label: Label, move: Move) -> ignorable Changes
     }
   }
 
-  // Stars that have been earned are never taken away.
-  claim every exhibit: Exhibit { @best(exhibit) >= (old self).best(exhibit) }
+  // A seal keeps the most stars that it has had, so those that were earned are never taken away.
   claim every exhibit: Exhibit {
     had = (old self).best(exhibit)
     @best(exhibit)

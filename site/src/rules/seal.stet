@@ -134,6 +134,7 @@ pub spec fn is_fair_press(was: Seal, now: Seal, first: Figure, length: Int) -> B
     and made.strip.figures[0] == first
     and made.strip.round == was.impressions.count(other => other.start == made.start)
     and unspent(now) == unspent(was) - length
+    // No occurrence of the figure had been started from less often than the one that was picked.
     and every place, figure in was.parade {
       figure != first
         or was.impressions.count(other => other.start == made.start)
@@ -165,26 +166,6 @@ pub fn Seal.press(edit self, first: Figure, length: Int) {
   claim is_fair_press(old self, self, first, length)
   claim if is_evenly_used(old self) { is_evenly_used(self) }
   claim succeeds == (@parade.has(first) and shortest <= length <= min(@longest, old @clay_left()))
-  claim identical(self, Seal { ..old self, impressions: @impressions })
-  claim if fails { identical(self, old self) }
-  spec earlier = old @impressions
-  claim if succeeds {
-    made = @impressions[earlier.size]
-    @impressions == earlier + [made]
-      and made.strip.figures.size == length
-      and made.strip.figures[0] == first
-  }
-
-  claim if succeeds { @clay_left() == old @clay_left() - length }
-
-  // No occurrence of the figure had been started from less often than the one that was picked.
-  claim if succeeds {
-    picked = @impressions[earlier.size].start
-    every place, figure in @parade {
-      figure != first
-        or earlier.count(made => made.start == picked) <= earlier.count(made => made.start == place)
-    }
-  }
 
   start = @least_used(first) else fail Refusal.not_carved
   if not (shortest <= length <= @longest) { fail Refusal.wrong_length }
