@@ -25,10 +25,10 @@ live drag = dragging.drag<Int>(
 
 pub live pointer = @drag.pointer
 
-// The bearing of the press, since the pointer has moved by the time that it counts as a drag.
-var pressed_bearing = 0.0
+// The bearing of the grab, since the pointer has moved by the time that it counts as a drag.
+var grabbed_bearing = 0.0
 
-// Whether the latest press became a drag.
+// Whether the latest grab became a drag.
 var was_dragged = false
 
 // The game as it would be after a drop. Nothing is played until then, so a drag can be canceled.
@@ -90,10 +90,11 @@ fn focus(index: Int) {
   Window.focus(if is_laid(index) { "strip-{index}" } else { "loose-{index}" })
 }
 
-pub fn press(index: Int, event: PointerEvent) {
+// The pointer has gone down on a strip, which may turn out to be a click or a drag.
+pub fn grab(index: Int, event: PointerEvent) {
   if not @drag.begin(index, event.handle, on_handle: true) { return }
   @was_dragged = false
-  if locate(event.client_x, event.client_y) is some(spot) { @pressed_bearing = spot.bearing }
+  if locate(event.client_x, event.client_y) is some(spot) { @grabbed_bearing = spot.bearing }
 }
 
 fn pick_up(index: Int) {
@@ -103,7 +104,7 @@ fn pick_up(index: Int) {
   middle = F64(strip.figures.size - 1) / 2.0
   @carried = Carried {
     index,
-    grip: start.map(place => @pressed_bearing - F64(place)) else middle,
+    grip: start.map(place => @grabbed_bearing - F64(place)) else middle,
     start,
   }
 

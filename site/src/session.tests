@@ -147,16 +147,16 @@ test "a save that can't be read gives a new game" {
 test "a link gives the page the parade and the strips that the rules' tests pin" {
   set_time_limit(120s)
   (kind, number) = (Exhibit.all[each(0..6)], each(1, 9999))
-  var twin = Label { exhibit: kind, number }.new_game()
+  var expected = Label { exhibit: kind, number }.new_game()
   tab = open_tab("/?seal={kind.name}-{number}")
   for index in 0..3 {
-    twin.play(:press(:goat, kind.longest))
+    expected.play(:press(:goat, kind.longest))
     make_strip(tab, "goat", kind.longest)
-    expect tab.is_visible(words.describe(index, twin.seal.strips()[index]))
+    expect tab.is_visible(words.describe(index, expected.seal.strips()[index]))
   }
 
-  twin.play(:give_up)
+  expected.play(:give_up)
   tab.click("Give up")
   tab.click("Show me")
-  expect drawn(tab, "#whole-parade .flat") == twin.revealed().map(parade => initials(parade))
+  expect drawn(tab, "#whole-parade .flat") == expected.revealed().map(parade => initials(parade))
 }

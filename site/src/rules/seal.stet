@@ -146,8 +146,8 @@ pub spec fn is_fair_press(was: Seal, now: Seal, first: Figure, length: Int) -> B
 // and every press keeps it so.
 pub spec fn is_evenly_used(seal: Seal) -> Bool {
   every one, figure in seal.parade {
-    every other, twin in seal.parade {
-      figure != twin
+    every other, other_figure in seal.parade {
+      figure != other_figure
         or times_started(seal.impressions, one) <= times_started(seal.impressions, other) + 1
     }
   }

@@ -117,7 +117,7 @@ pub fn as_pencil(sketch: [Figure]) -> Map<Int, Figure> {
 }
 
 // A strip that lies from this place has the sketch's figure all along it.
-pub fn agrees(strip: Strip, start: Int, sketch: [Figure]) -> Bool {
+pub fn lies_along(strip: Strip, start: Int, sketch: [Figure]) -> Bool {
   require sketch.size > 0
   claim result == every step, figure in strip.figures {
     sketch[(start + step).floor_mod(sketch.size)] == figure
@@ -140,7 +140,7 @@ pub fn starts_under(
   claim every index: Int {
     if strips.get(index) is some(strip)
         and starts.get(index) is some(start)
-        and not agrees(strip, start, sketch) {
+        and not lies_along(strip, start, sketch) {
       not result.has(index)
     } else {
       result.get(index) == starts.get(index)
@@ -148,7 +148,8 @@ pub fn starts_under(
   }
 
   starts.retain(
-    (index, start) => not (strips.get(index) is some(strip) and not agrees(strip, start, sketch))
+    (index, start) => not (strips.get(index) is some(strip)
+      and not lies_along(strip, start, sketch))
   )
   starts
 }

@@ -36,7 +36,7 @@ fn Game.undo(edit self, changed: Changes) {
 }
 
 // `undone` is `later`, except that whatever differs between `was` and `now` is as in `was`.
-pub spec fn is_put_back(was: Game, now: Game, later: Game, undone: Game) -> Bool {
+pub spec fn is_undone(was: Game, now: Game, later: Game, undone: Game) -> Bool {
   (every index in 0..later.seal.impressions.size {
     is_moved = index < was.seal.impressions.size and not same_strip(was, now, index)
     same_strip(undone, if is_moved { was } else { later }, index)
@@ -49,13 +49,13 @@ pub spec fn is_put_back(was: Game, now: Game, later: Game, undone: Game) -> Bool
     }
 }
 
-// A move took `was` to `now`, and anything may have happened between that and `later`. Undo puts
-// back all that the move changed, and disturbs nothing else.
-pub proof fn undo_puts_back_just_what_changed(was: Game, now: Game, later: Game) {
+// A move took `was` to `now`, and anything may have happened between that and `later`. Undo
+// restores all that the move changed, and disturbs nothing else.
+pub proof fn undo_restores_just_what_changed(was: Game, now: Game, later: Game) {
   claim if now.changes_since(was) returns changed
       and later.can_undo(changed)
       and later.after(:undo(changed)) returns undone {
-    is_put_back(was, now, later, undone)
+    is_undone(was, now, later, undone)
   }
 }
 
@@ -79,15 +79,15 @@ pub proof fn a_move_is_a_change(was: Game, now: Game) {
 }
 
 // No sketch is a rotation of another.
-pub spec fn has_no_twins(played: Game) -> Bool {
+pub spec fn has_distinct_sketches(played: Game) -> Bool {
   every one, sketch in played.sketches {
-    every other, twin in played.sketches { one == other or not ring.is_recut(sketch, twin) }
+    every other, rival in played.sketches { one == other or not ring.is_recut(sketch, rival) }
   }
 }
 
 // Unless it ends the game, a move that has just been made can be taken back.
 pub proof fn the_last_move_can_be_undone(was: Game, move: Move) {
-  require has_no_twins(was) and move is not :undo(_)
+  require has_distinct_sketches(was) and move is not :undo(_)
   claim if was.after(move) returns now
       and not now.is_over()
       and now.changes_since(was) returns changed {

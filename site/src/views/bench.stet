@@ -76,13 +76,13 @@ pub view Bench() {
 }
 
 view SketchForecast(first: Figure, length: Int) {
-  live outlook = session.current.forecast(first, length)
+  live forecast = session.current.forecast(first, length)
 
-  <p id="sketch-forecast" class="aside" role="status" class.decisive={@outlook == :will}>
-    if @outlook is some(outlook) {
+  <p id="sketch-forecast" class="aside" role="status" class.decisive={@forecast == :will}>
+    if @forecast is some(forecast) {
       "This press "
       <strong>
-        match outlook {
+        match forecast {
           :will => "will"
           :may => "may"
           :cannot => "can't"
@@ -147,10 +147,10 @@ view StartPicker(edit chosen: Figure, is_enabled: Bool) {
         </button>
       }
     </div>
-    <p id="forecast" class="aside">
+    <p id="next-occurrence" class="aside">
       if is_enabled {
         {
-          forecast(
+          next_occurrence(
             @chosen,
             how_many(cast, @chosen),
             session.strips.count(strip => strip.figures[0] == @chosen),
@@ -164,7 +164,7 @@ view StartPicker(edit chosen: Figure, is_enabled: Bool) {
 }
 
 // Says what the rule of least use means for the next impression.
-fn forecast(figure: Figure, carved: Int, times_chosen: Int) -> Text {
+fn next_occurrence(figure: Figure, carved: Int, times_chosen: Int) -> Text {
   unused = carved - times_chosen
   if unused <= 0 {
     "The seal will go back to a {figure.name} that it has used."

@@ -43,13 +43,13 @@ test "the seal uses each goat before it goes back to one, as the bench says" {
   tab = open_tab("/")
   expect tab.is_visible("The seal will start from the only king.")
   tab.click("Start from a goat")
-  for forecast in [
+  for choice in [
     "pick one of the 3 goats",
     "pick one of the 2 unused goats",
     "pick the last unused goat",
     "go back to a goat that it has used",
   ] {
-    expect tab.texts(css("#forecast")) == ["The seal will {forecast}."]
+    expect tab.texts(css("#next-occurrence")) == ["The seal will {choice}."]
     make_strip(tab, "goat", 2)
   }
 

@@ -36,7 +36,7 @@ test "strips can be too tangled to count, and still be known to fit more than on
   tab = open_with(tangled_save())
   make_strip(tab, "king", 2)
   expect tab.texts(css("#clay, #fitting")) == ["1 of 27 left", "?"]
-  expect tab.texts(css("#forecast, .evidence .aside")) == [
+  expect tab.texts(css("#next-occurrence, .evidence .aside")) == [
     "More than one parade fits, so you'll have to guess.",
     "These strips are too tangled to count.",
   ]
@@ -49,7 +49,7 @@ test "with no clay left and twelve parades that fit, the page says to guess" {
   expect not tab.screen().contains("guess")
   make_strip(tab, "king", 2)
   expect tab.texts(css("#clay")) == ["0 of 14 left"] and tab.texts(css("#fitting")) == ["12"]
-  expect tab.texts(css("#forecast, .evidence .aside"))
+  expect tab.texts(css("#next-occurrence, .evidence .aside"))
     == ["More than one parade fits, so you'll have to guess.", "You'll have to guess."]
 }
 
@@ -72,7 +72,7 @@ test "with too little clay, the page says to guess unless the strips leave one p
 
   tab = open_with(saved)
   expect tab.texts(css("#fitting")) == [count]
-  expect tab.texts(css("#forecast, .evidence .aside")) == said
+  expect tab.texts(css("#next-occurrence, .evidence .aside")) == said
 }
 
 test "a first try that uses exactly par earns three stars" {

@@ -23,7 +23,7 @@ pub view Tray() {
           aria-label={words.describe(index, strip)}
           class.away={hand.carried?.index == index}
           on.click={hand.click_loose(index, event)}
-          on.pointerdown={hand.press(index, event)}
+          on.pointerdown={hand.grab(index, event)}
         >
           <span class="tag">{words.letter(index)}</span>
           <FlatStrip figures={strip.figures}/>

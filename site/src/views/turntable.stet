@@ -112,7 +112,7 @@ view CurvedStrip(shape: Dial, piece: Laid, lane: Int, readings: [Reading]) {
     aria-valuetext="starts at place {piece.start + 1}"
     on.focus={hand.select(piece.index)}
     on.click={hand.select(piece.index)}
-    on.pointerdown={hand.press(piece.index, event)}
+    on.pointerdown={hand.grab(piece.index, event)}
     on.touchmove={event.prevent_default()}
     on.keydown={steer(piece.index, event)}
   >

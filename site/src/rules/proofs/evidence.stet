@@ -24,7 +24,8 @@ spec fn is_shown_by(need: Need, strips: [Strip]) -> Bool {
 
 spec fn gaps(places: [Figure?]) -> Int { places.count_of(none) }
 
-spec fn agrees(places: [Figure?], parade: [Figure]) -> Bool {
+// The parade has each figure that's been placed, in the same place.
+spec fn could_become(places: [Figure?], parade: [Figure]) -> Bool {
   places.size == parade.size and every at, place in places { place is none or place == parade[at] }
 }
 
@@ -38,7 +39,7 @@ spec fn Draft.has_cast(self, cast: [Figure]) -> Bool {
 
 // Filling the draft's gaps with the figures that are left can give this parade.
 spec fn Draft.leads_to(self, parade: [Figure]) -> Bool {
-  agrees(@places, parade) and @has_cast(parade)
+  could_become(@places, parade) and @has_cast(parade)
 }
 
 // Some figures have moved into gaps, and that's all.
@@ -71,7 +72,7 @@ proof fn a_gap_has_its_figure_left(draft: Draft, gap: Int) {
 }
 
 proof fn fewer_are_placed(places: [Figure?], parade: [Figure], gap: Int, end: Int) {
-  require agrees(places, parade),
+  require could_become(places, parade),
     0 <= gap < places.size,
     places[gap] is none,
     0 <= end <= places.size
@@ -87,9 +88,9 @@ spec fn Search.seeks(self, parade: [Figure]) -> Bool {
 // Each parade that these places could lead to has been found, or was passed on to a fuller draft.
 spec fn Search.has_followed_up(self, places: [Figure?]) -> Bool {
   every parade: List<Figure> {
-    if @seeks(parade) and agrees(places, parade) {
+    if @seeks(parade) and could_become(places, parade) {
       is_among(parade, @found)
-        or any fuller in @visited { gaps(fuller) < gaps(places) and agrees(fuller, parade) }
+        or any fuller in @visited { gaps(fuller) < gaps(places) and could_become(fuller, parade) }
     }
   }
 }
@@ -111,7 +112,7 @@ spec fn Search.carries_on(self, earlier: Search) -> Bool {
 proof fn a_full_draft_is_one_parade(places: [Figure?], parade: [Figure]) {
   require not places.has(none), parade == places.filter_map(place => place)
   claim every other: List<Figure> {
-    if agrees(places, other) { other == parade }
+    if could_become(places, other) { other == parade }
   }
 }
 
@@ -129,7 +130,7 @@ spec fn Search.may_start_with(self, top: [Figure], strips: [Strip]) -> Bool {
 proof fn nothing_is_missed(search: Search, root: List<Figure?>, strips: [Strip], top: [Figure]) {
   require search.may_start_with(top, strips)
   require every turned: List<Figure> {
-    if search.seeks(turned) and has_run(turned, top, 0) { agrees(root, turned) }
+    if search.seeks(turned) and has_run(turned, top, 0) { could_become(root, turned) }
   }
 
   require search.visited.has(root),
@@ -157,12 +158,14 @@ proof fn nothing_is_missed(search: Search, root: List<Figure?>, strips: [Strip],
 // A parade can't be passed on forever, since each draft has fewer gaps than the last.
 proof fn following_up_finds(search: Search, places: List<Figure?>, parade: List<Figure>) {
   require every visited in search.visited { search.has_followed_up(visited) }
-  require search.visited.has(places), search.seeks(parade), agrees(places, parade)
+  require search.visited.has(places), search.seeks(parade), could_become(places, parade)
   decreases gaps(places)
   claim is_among(parade, search.found)
 
   prove every fuller in search.visited {
-    if gaps(fuller) < gaps(places) and agrees(fuller, parade) { is_among(parade, search.found) }
+    if gaps(fuller) < gaps(places) and could_become(fuller, parade) {
+      is_among(parade, search.found)
+    }
   } by {
     following_up_finds(search, fuller, parade)
   }
