@@ -87,6 +87,13 @@ pub fn Seal.clay_left(self) -> Int {
   @lump - @clay_used()
 }
 
+// There's clay enough for the shortest strip.
+pub fn Seal.has_clay_to_press(self) -> Bool {
+  claim result == (unspent(self) >= 2)
+
+  @clay_left() >= shortest
+}
+
 pub fn Seal.strips(self) -> List<Strip> {
   claim result.size == @impressions.size
   claim every index, made in @impressions { result[index] == made.strip }

@@ -25,6 +25,7 @@ pub proof fn views_learn_nothing(one: Game, other: Game, index: Int, guess: [Fig
   claim one.seal.strips() == other.seal.strips()
   claim one.seal.clay_used() == other.seal.clay_used()
     and one.seal.clay_left() == other.seal.clay_left()
+  claim one.seal.has_clay_to_press() == other.seal.has_clay_to_press()
   claim one.start_of(index) == other.start_of(index) and one.laid() == other.laid()
   claim one.readings() == other.readings()
   claim one.placed() == other.placed() and one.answer() == other.answer()

@@ -2,7 +2,6 @@
 import ../rules/evidence
 import ../rules/figures { how_many, kinds }
 import ../rules/game { Game }
-import ../rules/seal { shortest }
 import ../rules/wheel
 import ../words { letter }
 
@@ -56,7 +55,7 @@ fn next_step(current: Game) -> Text {
     "{current.size()} figures walk round this seal. Press it into the clay to see a few of them."
   } else if current.laid().size < current.seal.strips().size {
     "Bring a strip from the tray, and overlap it where the figures match."
-  } else if current.seal.clay_left() >= shortest {
+  } else if current.seal.has_clay_to_press() {
     "{to_fill} Press another strip, or pick a gap to pencil in a figure."
   } else {
     "{to_fill} Pick a gap to pencil in a figure."

@@ -18,7 +18,7 @@ pub view Bench() {
   var announcement = ""
 
   live clay = session.current.seal.clay_left()
-  live can_press = @clay >= shortest
+  live can_press = session.current.seal.has_clay_to_press()
   live length = if @can_press { min(@wanted_length, @clay) } else { 0 }
 
   action press() {

@@ -4,7 +4,6 @@ import widgets/toasts
 import ../hand
 import ../rules/evidence { Possibilities, most_counted }
 import ../rules/figures { Figure, how_many, kinds }
-import ../rules/seal { shortest }
 import ../session
 import ../words
 import ./carvings { Portrait }
@@ -37,7 +36,7 @@ pub view Notebook() {
 }
 
 view Evidence(fitting: Possibilities) {
-  can_press = session.current.seal.clay_left() >= shortest
+  can_press = session.current.seal.has_clay_to_press()
   (count, meaning) = match fitting {
     :many => ("Many", if can_press { "You need more to go on." } else { must_guess })
     :uncounted => ("?", "These strips are too tangled to count.")
