@@ -7,6 +7,7 @@ import ./rules/collection
 import ./rules/game
 import ./rules/seal
 import ./session
+import ./steady
 import ./views/bench { Bench }
 import ./views/finale { Finale }
 import ./views/masthead { Masthead }
@@ -31,7 +32,8 @@ view Page() {
   <div
     class="dark gallery"
     data-stone={session.exhibit.name}
-    style.min-height="calc(100dvh + {undo.hold.scroll}px)"
+    // The page stays long enough for the scroll that keeps Undo under the finger (steady.stet).
+    style.min-height="calc(100dvh + {steady.room.scroll}px)"
     on.keydown={undo.hear(event)}
   >
     <Shading/>
@@ -53,7 +55,8 @@ view Workroom() {
   <main class="workroom">
     <div class="label"><Placard/></div>
     <div class="supplies"><Bench/><Tray/></div>
-    <div class="table" style.padding-top="{undo.hold.padding}px"><Worktable/></div>
+    // This padding keeps Undo under the finger where scrolling can't (steady.stet).
+    <div class="table" style.padding-top="{steady.room.padding}px"><Worktable/></div>
     <div class="notes"><Notebook/></div>
   </main>
 }

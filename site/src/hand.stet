@@ -72,20 +72,11 @@ pub fn lift(index: Int) {
   focus(index)
 }
 
-// A strip that has the focus keeps it, even if it goes between the wheel and the tray.
-pub fn undo() {
-  step = session.undoable else return
-  focused = step.changed.starts.keys().first_where(index => has_focus(index))
-  let_go()
-  session.undo()
-  if focused is some(index) { focus(index) }
-}
-
-fn has_focus(index: Int) -> Bool {
+pub fn has_focus(index: Int) -> Bool {
   Window.find("#strip-{index}, #loose-{index}", "id").any(((_, is_focused)) => is_focused)
 }
 
-fn focus(index: Int) {
+pub fn focus(index: Int) {
   select(index)
   Window.focus(if is_laid(index) { "strip-{index}" } else { "loose-{index}" })
 }
@@ -140,7 +131,7 @@ task start_empty_handed {
   @picked = none
 }
 
-fn let_go() {
+pub fn let_go() {
   @drag.stop()
   @carried = none
 }

@@ -39,17 +39,21 @@ action warn_about_the_link() {
 var past = History()
 pub live undoable = @past.undoable(@label, @current)
 
-// What the latest move took back, if it was an undo. `count` tells two that are alike apart.
+// What an undo took back. `count` tells two that are alike apart.
 pub data Undone { label: Label, step: Step, count: Int }
 
-pub var undone: Undone? = none
+// Any other move clears this.
+var last_undone: Undone? = none
+
+// This is none unless the latest move was an undo in the game that's open.
+pub live undone: Undone? = if @last_undone?.label == @label { @last_undone } else { none }
 
 // Returns whether the move changed a strip, a pencil mark or a sketch.
 pub fn play(move: Move) -> ignorable Bool {
   open_label = @label
   changed = @saved.change(it => it.play(open_label, move))
   @past.record(open_label, Step { move, changed })
-  @undone = none
+  @last_undone = none
   warn_about_the_link.stop()
 
   // The button that ended the game goes with it, and on a phone it was far down the page.
@@ -63,8 +67,8 @@ pub fn play(move: Move) -> ignorable Bool {
 
 pub fn undo() {
   step = @undoable else return
-  count = (@undone?.count else 0) + 1
-  if play(:undo(step.changed)) { @undone = Undone { label: @label, step, count } }
+  count = (@last_undone?.count else 0) + 1
+  if play(:undo(step.changed)) { @last_undone = Undone { label: @label, step, count } }
 }
 
 pub fn open_exhibit(chosen: Exhibit) {
