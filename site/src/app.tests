@@ -1,4 +1,4 @@
-import test_tabs { css, open_tab, role, wait }
+import test_tabs { css, open_tab, wait }
 import ./player { drawn, is_in_view, make_strip, pencil_and_roll_out, pencil_in }
 import ./rules/ring { places }
 import ./rules/spelling { spelled }

@@ -15,13 +15,6 @@ test "a reload keeps the wheel, and doesn't refund a strip that was still rollin
   expect tab.texts(css("#clay")) == ["8 of 14 left"]
 }
 
-test "an address opens its seal, and a damaged one resumes the last game" {
-  tab = open_tab("/?seal=lapis-7")
-  make_strip(tab, "goat", 6)
-  tab.visit("/?seal=jade-1")
-  expect tab.texts(css("#clay")) == ["35 of 41 left"]
-}
-
 // The carving that the page says is open in place of the link's, if it says so.
 fn opened_instead(tab: BrowserTab) -> Text? {
   (_, some(rest)) = tab.screen().cut_text("This link names no carving, so ") else return none
@@ -33,6 +26,7 @@ test "a mistyped link says that it names no carving, and which is open" {
     ("/?seal=Lapis-3", "hematite · no. 4", some("hematite no. 4")),
     ("/?seal=lapis-3.", "hematite · no. 4", some("hematite no. 4")),
     ("/?seal=lapis-10000", "hematite · no. 4", some("hematite no. 4")),
+    ("/?seal=jade-1", "hematite · no. 4", some("hematite no. 4")),
     ("/?seal=lapis-3", "lapis · no. 3", none),
     ("/", "hematite · no. 4", none),
   )
@@ -41,7 +35,9 @@ test "a mistyped link says that it names no carving, and which is open" {
   make_strip(tab, "king", 3)
   tab.visit(address)
   expect tab.has_text(css(".placard .caption"), open) and opened_instead(tab) == said
-  expect tab.count(css(".strip")) == Int(open.starts_with("hematite"))
+  is_resumed = open.starts_with("hematite")
+  expect tab.count(css(".strip")) == Int(is_resumed)
+  expect tab.texts(css("#clay")) == [if is_resumed { "20 of 23 left" } else { "41 of 41 left" }]
 }
 
 test "after any slip in a link, the page opens just what it spells, or says that it hasn't" {

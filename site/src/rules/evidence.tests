@@ -163,7 +163,8 @@ test "on every seal, the count agrees with the jigsaw after each press" {
       length = min(rng.between(2 + number % 2, exhibit.longest), pressed.clay_left())
       pressed.press(pressed.parade[rng.below(pressed.parade.size)], length)
 
-      // The notebook counts up to 20, and the advice and the curator up to 1.
+      // The notebook and a hint count up to 20. The advice, the bench and the check of a new
+      // carving count up to 1.
       for limit in [20, 1] {
         count = possibilities(exhibit.cast(), pressed.strips(), limit)
         expect count == count_by_jigsaw(exhibit.cast(), pressed.strips(), limit)

@@ -224,7 +224,7 @@ test "Undo and its line overlap nothing on the largest seal, and a laptop shows 
   wait(10s)
 
   // This is the longest line, and the button stays under the pointer when it appears. On a phone
-  // the tray grows above it, and the browser makes up for that to the nearest pixel.
+  // the tray grows above it, and steady.stet scrolls the page to make up for that.
   tab.hover("Undo")
   button = tab.bounding_box("Undo")
   expect undo(tab).ends_with("but the hint still counts")
