@@ -5,6 +5,33 @@ import ./rules/spelling { spelled }
 
 with test_tabs
 
+// README.md walks a newcomer through this game, so change the two together.
+test "the first game in README.md goes as it says" {
+  tab = open_tab("/?seal=limestone-1")
+  tab.click("Press for 3 clay")
+  wait(2s)
+  expect drawn(tab, "#strip-0") == "kgd" and tab.texts(css("#fitting")) == ["12"]
+  for (first, strip, count) in [
+    ("crane", "Strip B: crane, drummer, goat", "2"),
+    ("drummer", "Strip C: drummer, goat, crane", "1"),
+  ] {
+    tab.click("Start from a {first}")
+    tab.click("Press for 3 clay")
+    wait(2s)
+    expect tab.is_visible(strip) and tab.texts(css("#fitting")) == [count]
+  }
+
+  for strip in ["Strip B: crane, drummer, goat", "Strip C: drummer, goat, crane"] {
+    tab.click(strip)
+    tab.click("Slide clockwise")
+  }
+
+  expect drawn(tab, "#ring") == "gdgcdgk"
+  tab.click("Roll out the parade")
+  expect tab.texts(css("#summary")) == ["You read all 7 figures with 9 clay."]
+  expect tab.count(css(".earned")) == 3
+}
+
 test "each seal keeps its own game, even if it's left in the middle of a press" {
   tab = open_tab("/")
   tab.click("Start from a crane")
